@@ -1,0 +1,193 @@
+// Steps the FitzHugh-Nagumo equations in every cell, and follows each wave from where it began.
+//
+//   dv/dt = v (v - threshold) (1 - v) - w + coupling * sum(neighbor's v - v) + stimulus
+//   dw/dt = recovery_rate * (v - fatigue_decay * w)
+//
+// v is a cell's `voltage`, w is its `fatigue`, and t is in ticks.
+import ./heart { Chamber, Delay, Join, Recovery, Site, Strand, Tick }
+
+const threshold = 0.1
+const fatigue_decay = 3.0
+
+// A cell fires as it rises through the first voltage, and can't again until it's below the second.
+const firing_voltage = 0.5
+const reset_voltage = 0.1
+
+// Above this voltage, a cell that hasn't fired is being charged by some wave.
+const charging_voltage = 0.02
+
+// Above this fatigue, a cell can't be relied on to pass a wave along.
+const rested_fatigue = 0.025
+
+// The step is sized to keep the equations stable under a stimulus of up to this strength.
+pub const max_millivolts = 7500
+
+pub type Millivolts = Int where 0 <= it <= max_millivolts
+
+pub type Source = pulse(Chamber) | rhythm | extra_beat
+
+pub data Wave { source: Source, started: Tick, has_reached_ventricle: Bool = false }
+
+pub data Firing { tick: Tick, site: Site, wave: Wave }
+
+pub type Phase = rested | excited | recovering
+
+type Cell {
+  site: Site,
+  is_ventricular: Bool,
+  coupling: F64,
+  recovery_rate: F64,
+  inlets: List<Inlet> = [],
+  voltage: F64 = 0.0,
+  fatigue: F64 = 0.0,
+  stimulus: F64 = 0.0,
+  is_excited: Bool = false,
+  wave: Wave? = none,  // the wave that fired this cell, or that is now charging it
+}
+
+// A neighbor that a cell feels. Through a one-way join, it can raise the cell but not drain it.
+type Inlet { from: Size, is_one_way: Bool = false }
+
+pub type Tissue {
+  cells: List<Cell>,
+  strand_starts: List<Size>,
+  steps_per_tick: Int,
+  voltages: List<F64>,  // each cell's voltage at the start of the step that's being taken
+}
+
+// In a smooth cable, a wave's speed is sqrt(coupling / 2) * (1 - 2 * threshold), which gives the
+// first term. The second was fitted to how much separate cells slow it down.
+fn coupling_for(delay: Delay) -> F64 { (3.125 + 0.16 * F64(delay)) / F64(delay * delay) }
+
+// The constants were fitted to the shortest gap at which a second wave gets through. The slowest
+// strands barely conduct, so their cells have more fatigue to shed in the same time.
+fn recovery_rate_for(recovery: Recovery, delay: Delay) -> F64 {
+  (0.54 + 0.01 * F64(max(delay - 9, 0))) / F64(recovery)
+}
+
+// Euler's method is stable if a step is short beside both the cubic's steepest slope, which is
+// below 12, and the pull of the neighbors on the most connected cell.
+fn stable_steps_per_tick(cells: [Cell]) -> Int {
+  var pull = 0.0
+  for cell in cells { pull = max(pull, cell.coupling * F64(cell.inlets.size)) }
+  6 + (pull.ceil().to_int() else panic("a coupling is below 1"))
+}
+
+pub fn Tissue.new(strands: [Strand], joins: [Join]) -> Tissue {
+  var cells = List<Cell>(), strand_starts = List<Size>()
+  for index, strand in strands {
+    strand_starts.push(cells.size)
+    for position in 0..strand.cells {
+      var cell = Cell {
+        site: Site { strand: index, cell: position },
+        is_ventricular: strand.chamber == :ventricle,
+        coupling: coupling_for(strand.delay),
+        recovery_rate: recovery_rate_for(strand.recovery, strand.delay),
+      }
+
+      if position > 0 { cell.inlets.push(Inlet { from: cells.size - 1 }) }
+      if position < strand.cells - 1 { cell.inlets.push(Inlet { from: cells.size + 1 }) }
+      cells.push(cell)
+    }
+  }
+
+  for join in joins {
+    from = strand_starts[join.from.strand] + join.from.cell
+    to = strand_starts[join.to.strand] + join.to.cell
+    cells[to].inlets.push(Inlet { from, is_one_way: join.is_one_way })
+    if not join.is_one_way { cells[from].inlets.push(Inlet { from: to }) }
+  }
+
+  steps_per_tick = stable_steps_per_tick(cells)
+  voltages = List.filled(cells.size, 0.0)
+  Tissue { cells, strand_starts, steps_per_tick, voltages }
+}
+
+fn Tissue.index(self, site: Site) -> Int { @strand_starts[site.strand] + site.cell }
+
+pub fn Tissue.voltage(self, site: Site) -> F64 { @cells[@index(site)].voltage }
+
+pub fn Tissue.phase(self, site: Site) -> Phase {
+  cell = @cells[@index(site)]
+  if cell.is_excited {
+    :excited
+  } else if cell.fatigue > rested_fatigue {
+    :recovering
+  } else {
+    :rested
+  }
+}
+
+// Drives a cell for the next tick. Of two stimuli at once, only the stronger counts.
+pub fn Tissue.stimulate(edit self, site: Site, strength: Millivolts, wave: Wave) {
+  index = @index(site)
+  edit cell = @cells[index]
+  stimulus = F64(strength) / 1000.0
+  if stimulus <= cell.stimulus { return }
+  cell.stimulus = stimulus
+  if not cell.is_excited { cell.wave = wave }
+}
+
+// Advances by one tick, which is `now`, and returns the cells that fired in it.
+pub fn Tissue.advance(edit self, now: Tick) -> List<Firing> {
+  for _ in 0..@steps_per_tick { @integrate(1.0 / F64(@steps_per_tick)) }
+  @follow_waves()
+
+  var firings = List<Firing>()
+  for edit cell in @cells {
+    cell.stimulus = 0.0
+    if cell.is_excited {
+      cell.is_excited = cell.voltage > reset_voltage
+    } else if cell.voltage > firing_voltage {
+      firings.push(cell.fire(now))
+    }
+  }
+
+  firings
+}
+
+fn Tissue.integrate(edit self, step: F64) {
+  for index, cell in @cells { @voltages[index] = cell.voltage }
+  for edit cell in @cells {
+    v = cell.voltage
+    var inflow = 0.0
+    for inlet in cell.inlets {
+      difference = @voltages[inlet.from] - v
+      if difference > 0.0 or not inlet.is_one_way { inflow += difference }
+    }
+
+    excitation = v * (v - threshold) * (1.0 - v)
+    cell.voltage += step * (excitation - cell.fatigue + cell.coupling * inflow + cell.stimulus)
+    cell.fatigue += step * cell.recovery_rate * (v - fatigue_decay * cell.fatigue)
+  }
+}
+
+// Gives each cell that's being charged the wave that's charging it.
+fn Tissue.follow_waves(edit self) {
+  for index in 0..@cells.size {
+    if @cells[index].voltage > charging_voltage {
+      wave = @cells[@charger_of(index)].wave
+      @cells[index].wave = wave
+    }
+  }
+}
+
+// Current runs downhill, so this climbs from a cell until it reaches one that has fired, or a peak.
+fn Tissue.charger_of(self, index: Size) -> Size {
+  var at = index
+  while not @cells[at].is_excited {
+    highest = @cells[at].inlets.max_by(inlet => @cells[inlet.from].voltage) else break
+    if @cells[highest.from].voltage <= @cells[at].voltage { break }
+    at = highest.from
+  }
+
+  at
+}
+
+fn Cell.fire(edit self, now: Tick) -> Firing {
+  var wave = @wave else panic("only a wave or a stimulus can charge a cell")
+  if @is_ventricular { wave.has_reached_ventricle = true }
+  @wave = wave
+  @is_excited = true
+  Firing { tick: now, site: @site, wave }
+}
