@@ -6,6 +6,9 @@ pub type Tick = Size
 
 pub const ticks_per_second = 1000
 
+// A wave has spread once it has fired a cell this far along the strand from where it began.
+pub const spread_cells = 5
+
 pub type Chamber = atrium | ventricle
 
 // The ticks that a wave takes to pass from one cell to the next. The equations only keep to the
