@@ -1,0 +1,194 @@
+// A two-chamber (DDD) pacemaker. It knows nothing of the tissue: it's told when a tick has passed
+// and when a lead has picked up a signal, and it says when to pace.
+import ./heart { Chamber, Tick }
+import ./settings { Settings }
+
+// An *event* is a pulse or a sensed signal. Only events start timers.
+pub type Kind = paced | sensed | refractory | blanked
+
+// One entry in the device's log, which is what a strip's marker channel shows.
+pub data Marker { tick: Tick, chamber: Chamber, kind: Kind }
+
+pub fn Marker.is_event(self) -> Bool { @kind is :paced | :sensed }
+
+// Each timer is kept as the tick at which it last started.
+type Timers {
+  atrial_event: Tick? = none,
+  atrial_pulse: Tick? = none,
+  ventricular_event: Tick? = none,
+  is_awaiting_ventricle: Bool = false,
+}
+
+pub type Pacemaker {
+  pub readonly settings: Settings,
+  pub readonly now: Tick = 0,
+  pub readonly markers: List<Marker> = [],
+  timers: Timers = Timers {},
+}
+  claim @settings.conflict() is none
+  claim obeys_upper_rate(@markers, @settings.upper_rate)
+
+  // The ventricle has had an event, or the device was switched on, within the lower rate's
+  // interval.
+  claim (@now - (@timers.ventricular_event else 0)) * @settings.lower_rate < 60_000
+
+  // The timers agree with the log.
+  claim is_latest(@timers.atrial_event, @markers, :atrium, false, @now)
+  claim is_latest(@timers.atrial_pulse, @markers, :atrium, true, @now)
+  claim is_latest(@timers.ventricular_event, @markers, :ventricle, false, @now)
+
+// Each pulse comes at least a minute divided by the rate after every earlier event in its chamber.
+pub spec fn obeys_upper_rate(markers: [Marker], rate: Int) -> Bool {
+  every later in 0..markers.size {
+    every earlier in 0..later {
+      if markers[later].kind == :paced and starts(markers[earlier], markers[later].chamber, false) {
+        (markers[later].tick - markers[earlier].tick) * rate >= 60_000
+      }
+    }
+  }
+}
+
+spec fn starts(marker: Marker, chamber: Chamber, only_pulses: Bool) -> Bool {
+  marker.chamber == chamber
+    and (marker.kind == :paced or (marker.kind == :sensed and not only_pulses))
+}
+
+spec fn is_latest(
+  timer: Tick?,
+  markers: [Marker],
+  chamber: Chamber,
+  only_pulses: Bool,
+  now: Tick,
+) -> Bool {
+  match timer {
+    none => every marker in markers { not starts(marker, chamber, only_pulses) }
+    some(tick) => tick <= now
+      and (any marker in markers { starts(marker, chamber, only_pulses) and marker.tick == tick })
+      and every marker in markers {
+        if starts(marker, chamber, only_pulses) { marker.tick <= tick }
+      }
+  }
+}
+
+// For how many ticks an entry in the log stops the device from listening to a chamber.
+spec fn blanking_after(marker: Marker, chamber: Chamber, settings: Settings) -> Int {
+  match (marker.chamber, marker.kind, chamber) {
+    (:atrium, :paced | :sensed, :atrium) => settings.blanking
+    (:ventricle, :paced | :sensed, :ventricle) => settings.blanking
+    (:ventricle, :paced | :sensed, :atrium) => settings.pvab
+    (:atrium, :paced, :ventricle) => settings.pavb
+    else => 0
+  }
+}
+
+spec fn Pacemaker.is_in_blanking_period(self, chamber: Chamber) -> Bool {
+  any marker in @markers {
+    marker.tick <= @now < marker.tick + blanking_after(marker, chamber, @settings)
+  }
+}
+
+pub fn Pacemaker.new(settings: Settings) -> Pacemaker {
+  require settings.conflict() is none
+
+  Pacemaker { settings }
+}
+
+// Lets one tick pass, and returns the chamber that it paces, if any.
+pub fn Pacemaker.tick(edit self) -> Chamber? {
+  claim @now == old @now + 1 and @settings == old @settings
+  claim match result {
+    some(chamber) => @markers == old @markers + [Marker { tick: @now, chamber, kind: :paced }]
+    none => @markers == old @markers and @timers == old @timers
+  }
+
+  now = @now + 1
+  due = @timers.due_pulse(@settings, now)
+  @now = now
+  if due is some(chamber) {
+    marker = Marker { tick: now, chamber, kind: :paced }
+    @timers.restart(marker)
+    @markers.push(marker)
+  }
+
+  due
+}
+
+// Takes a signal from a chamber's lead, and returns what the device made of it.
+pub fn Pacemaker.hear(edit self, chamber: Chamber) -> Kind {
+  claim if (old self).is_in_blanking_period(chamber) { @timers == old @timers }
+  claim (result == :blanked) == (old self).is_in_blanking_period(chamber)
+  claim result != :paced
+    and @markers == old @markers + [Marker { tick: @now, chamber, kind: result }]
+  claim @now == old @now and @settings == old @settings
+
+  kind = @timers.judge(chamber, @settings, @now)
+  marker = Marker { tick: @now, chamber, kind }
+  if kind == :sensed { @timers.restart(marker) }
+  @markers.push(marker)
+  kind
+}
+
+fn is_running(started: Tick?, length: Tick, now: Tick) -> Bool {
+  started is some(tick) and now - tick < length
+}
+
+fn Timers.due_pulse(self, settings: Settings, now: Tick) -> Chamber? {
+  waited = now - (@ventricular_event else 0)
+  if waited >= settings.lower_interval() { return :ventricle }
+
+  // A pulse that would break the upper rate is put off until it wouldn't.
+  if @is_awaiting_ventricle {
+    if is_running(@atrial_event, settings.av_delay, now) { return none }
+    if is_running(@ventricular_event, settings.upper_interval(), now) { return none }
+    return :ventricle
+  }
+
+  if waited < settings.lower_interval() - settings.av_delay { return none }
+  if is_running(@atrial_event, settings.upper_interval(), now) { return none }
+  :atrium
+}
+
+fn Timers.judge(self, chamber: Chamber, settings: Settings, now: Tick) -> Kind {
+  match chamber {
+    :atrium => {
+      if is_running(@atrial_event, settings.blanking, now) { return :blanked }
+      if is_running(@ventricular_event, settings.pvab, now) { return :blanked }
+      if is_running(@ventricular_event, settings.pvarp, now) { return :refractory }
+      if @is_awaiting_ventricle { return :refractory }
+    }
+    :ventricle => {
+      if is_running(@ventricular_event, settings.blanking, now) { return :blanked }
+      if is_running(@atrial_pulse, settings.pavb, now) { return :blanked }
+      if is_running(@ventricular_event, settings.vrp, now) { return :refractory }
+    }
+  }
+
+  :sensed
+}
+
+fn Timers.restart(edit self, event: Marker) {
+  match event.chamber {
+    :atrium => {
+      @atrial_event = event.tick
+      if event.kind == :paced { @atrial_pulse = event.tick }
+    }
+    :ventricle => @ventricular_event = event.tick
+  }
+
+  @is_awaiting_ventricle = event.chamber == :atrium
+}
+
+// The label that engineers know from a marker channel, such as AS or VP.
+pub fn Marker.label(self) -> Text {
+  letter = match @chamber {
+    :atrium => "A"
+    :ventricle => "V"
+  }
+
+  letter + match @kind {
+    :paced => "P"
+    :sensed => "S"
+    :refractory => "R"
+    :blanked => "b"
+  }
+}
