@@ -1,0 +1,22 @@
+// The hearts that come with the program, for tests to share.
+import ./description
+import ./heart { Heart }
+
+const healthy_bytes: [u8] = embed "../hearts/healthy.heart"
+const echo_bytes: [u8] = embed "../hearts/echo.heart"
+const early_beat_bytes: [u8] = embed "../hearts/early-beat.heart"
+
+pub type Sample = healthy | echo | early_beat
+
+pub fn Sample.description(self) -> Text {
+  match self {
+    :healthy => healthy_bytes.utf8_lossy()
+    :echo => echo_bytes.utf8_lossy()
+    :early_beat => early_beat_bytes.utf8_lossy()
+  }
+}
+
+// The heart, with any more lines added to its description.
+pub fn Sample.heart(self, more: Str = "") -> Heart {
+  description.parse(@description() + more) catch mistake { panic("{mistake.message}") }
+}

@@ -1,0 +1,94 @@
+// Runs a heart and a pacemaker together, a tick at a time.
+import ./heart { Chamber, ExtraBeat, Heart, Tick }
+import ./pacemaker { Marker, Pacemaker, obeys_upper_rate }
+import ./settings { Settings }
+import ./tissue { Firing, Phase, Tissue, Wave }
+
+// The strength of the heart's own beats, which is enough to fire a rested cell of any strand.
+const beat_millivolts = 2500
+
+// The heart runs on for this long after the device has stopped, so that the last pulse's wave has
+// time to spread. The slowest strand needs about a fifth of it.
+const settling_ticks = 500
+
+// One of the device's markers, with what the device can't know: the wave that the pulse tried to
+// start or that the signal came from, and the state of the cell under the lead.
+pub data Entry { marker: Marker, wave: Wave, phase: Phase }
+
+pub data Recording { entries: List<Entry>, firings: List<Firing> }
+
+// Tissue together with the things that make it beat by itself.
+type LivingHeart { tissue: Tissue, rhythm_starts: List<Tick> }
+
+fn LivingHeart.new(heart: Heart) -> LivingHeart {
+  LivingHeart {
+    tissue: Tissue(heart.strands, heart.joins),
+    rhythm_starts: heart.rhythms.map(_ => 0),
+  }
+}
+
+fn LivingHeart.advance(edit self, heart: Heart, now: Tick) -> List<Firing> {
+  for index, rhythm in heart.rhythms {
+    if now - @rhythm_starts[index] < rhythm.interval { continue }
+    @tissue.stimulate(rhythm.site, beat_millivolts, Wave { source: :rhythm, started: now })
+    @rhythm_starts[index] = now
+  }
+
+  for beat in heart.extra_beats {
+    if not is_due(beat, now) { continue }
+    @tissue.stimulate(beat.site, beat_millivolts, Wave { source: :extra_beat, started: now })
+  }
+
+  firings = @tissue.advance(now)
+
+  // Any wave that passes through a rhythm's cell starts its wait again.
+  for index, rhythm in heart.rhythms {
+    if firings.any(firing => firing.site == rhythm.site) { @rhythm_starts[index] = now }
+  }
+
+  firings
+}
+
+fn is_due(beat: ExtraBeat, now: Tick) -> Bool {
+  interval = beat.interval else return now == beat.at
+  now >= beat.at and (now - beat.at) % interval == 0
+}
+
+// Runs for `ticks`, and shows the tissue to `watch` after each of them.
+pub fn record(heart: Heart, settings: Settings, ticks: Tick, watch: fn(Tick, Tissue)) -> Recording {
+  require settings.conflict() is none
+  claim obeys_upper_rate(result.entries.map(entry => entry.marker), settings.upper_rate)
+
+  var living = LivingHeart(heart), device = Pacemaker(settings)
+  var entries = List<Entry>(), firings = List<Firing>()
+  for now in 0..ticks {
+    invariant entries.map(entry => entry.marker) == device.markers and device.settings == settings
+
+    if now > 0 and device.tick() is some(chamber) {
+      lead = heart.lead(chamber)
+      wave = Wave { source: :pulse(chamber), started: now }
+      marker = Marker { tick: device.now, chamber, kind: :paced }
+      entries.push(Entry { marker, wave, phase: living.tissue.phase(lead) })
+      living.tissue.stimulate(lead, settings.output(chamber), wave)
+    }
+
+    fired = living.advance(heart, now)
+
+    // If both leads pick up a signal in one tick, the ventricle's comes first and blanks the other.
+    for chamber in [Chamber.ventricle, Chamber.atrium] {
+      invariant entries.map(entry => entry.marker) == device.markers and device.settings == settings
+
+      signal = fired.first_where(firing => firing.site == heart.lead(chamber)) else continue
+      kind = device.hear(chamber)
+      marker = Marker { tick: device.now, chamber, kind }
+      entries.push(Entry { marker, wave: signal.wave, phase: :excited })
+    }
+
+    firings.append(fired)
+    watch(now, living.tissue)
+  }
+
+  for now in ticks..ticks + settling_ticks { firings.append(living.advance(heart, now)) }
+
+  Recording { entries, firings }
+}

@@ -1,0 +1,60 @@
+import ./samples { Sample }
+
+fn recorded(heart: Heart, settings: Settings, ticks: Tick) -> Recording {
+  record(heart, settings, ticks, (_, _) => {})
+}
+
+fn Recording.labels(self) -> Text { @entries.map(entry => entry.marker.label()).join(" ") }
+
+fn Recording.ticks_of(self, label: Str) -> List<Tick> {
+  @entries.filter(entry => entry.marker.label() == label).map(entry => entry.marker.tick)
+}
+
+test "the device only watches a healthy heart" {
+  recording = recorded(Sample.healthy.heart(), Settings {}, 2700)
+  expect recording.labels() == "AS VS AS VS AS VS"
+
+  beats = recording.ticks_of("AS")
+  expect beats[1] - beats[0] == 800 and beats[2] - beats[1] == 800
+}
+
+test "faster pacing takes over from the sinus node, and each pulse's own beat is blanked" {
+  recording = recorded(Sample.healthy.heart(), Settings { lower_rate: 90 }, 2100)
+  expect recording.labels() == "AP Ab VS AP Ab VS AP Ab VS"
+  expect recording.firings.all(
+    firing => firing.tick >= 2100 or firing.wave.source == :pulse(:atrium)
+  )
+}
+
+test "in heart block, each atrial beat is followed by a ventricular pulse" {
+  recording = recorded(Sample.echo.heart(), Settings { lower_rate: 50 }, 2100)
+  expect recording.labels() == "AS VP Vb AS VP Vb"
+  expect recording.ticks_of("VP") == recording.ticks_of("AS").map(tick => tick + 180)
+}
+
+test "a pulse with no strength leaves the heart as if there were no device" {
+  off = Settings { lower_rate: 110, atrial_output: 0, ventricular_output: 0 }
+  heart = Sample.healthy.heart()
+  recording = recorded(heart, off, 2000)
+  expect not recording.ticks_of("AP").is_empty() and not recording.ticks_of("VP").is_empty()
+  expect recording.firings == recorded(heart, Settings { lower_rate: 1 }, 2000).firings
+}
+
+test "an extra beat comes once, or repeats" {
+  (line, expected) = each(("at=0", [0][..]), ("at=100 every=600", [100, 700, 1300][..]))
+  heart = Sample.echo.heart("extra ventricle:16 {line}")
+  expect recorded(heart, Settings { ventricular_output: 0, vrp: 0, blanking: 0 }, 1500)
+      .ticks_of("VS")
+    == expected
+}
+
+test "of two signals in one tick, the ventricle's is heard first" {
+  heart = Sample.early_beat.heart("extra atrium:6 at=50\nextra ventricle:16 at=50")
+  expect recorded(heart, Settings {}, 100).labels() == "VS Ab"
+}
+
+test "the watcher sees each tick once" {
+  var seen = List<Tick>()
+  _ = record(Sample.healthy.heart(), Settings {}, 3, (now, _) => seen.push(now))
+  expect seen == [0, 1, 2]
+}
