@@ -1,0 +1,37 @@
+import ./samples { Sample }
+import ./settings { Settings }
+import ./simulation
+
+// What became of each ventricular pulse.
+fn misses(heart: Heart, settings: Settings, ticks: Tick) -> List<Miss?> {
+  recording = simulation.record(heart, settings, ticks, (_, _) => {})
+  found = responses(recording.firings, heart)
+  recording.entries.filter(entry => entry.marker.label() == "VP").map(pulse => found.miss(pulse))
+}
+
+test "a pulse captures above the tissue's threshold, and not below it" {
+  heart = Sample.early_beat.heart()
+  expect misses(heart, Settings { ventricular_output: each(900, 7500) }, 1100) == [none]
+  expect misses(heart, Settings { ventricular_output: each(0, 500) }, 1100) == [some(:too_weak)]
+}
+
+test "a pulse in the last tick of a run is given time to spread" {
+  expect misses(Sample.early_beat.heart(), Settings {}, 1001) == [none]
+}
+
+test "the strongest pulse can fire a tired cell, and still isn't captured" {
+  heart = Sample.early_beat.heart()
+  recording = simulation.record(heart, Settings { ventricular_output: 7500 }, 2100, (_, _) => {})
+  expect responses(recording.firings, heart).fired.has((:ventricle, 2000))
+  expect misses(heart, Settings { ventricular_output: 7500 }, 2100) == [none, some(:not_recovered)]
+}
+
+test "a pulse gets no credit for a wave that was already on its way" {
+  heart = Sample.early_beat.heart("extra ventricle:first at={940 + 3 * each(0..20)}")
+  expect misses(heart, Settings { ventricular_output: 100, pavb: 200 }, 1100)[0] is not none
+}
+
+test "a pulse that's met by waves on both sides hasn't spread" {
+  heart = Sample.early_beat.heart("extra ventricle:10 at=995\nextra ventricle:last at=999")
+  expect misses(heart, Settings { pavb: 200 }, 1100) == [some(:no_spread)]
+}
