@@ -15,6 +15,9 @@ const settling_ticks = 500
 // start or that the signal came from, and the state of the cell under the lead.
 pub data Entry { marker: Marker, wave: Wave, phase: Phase }
 
+// An echo is a wave that comes back to the atrium from a ventricle.
+pub fn Entry.is_echo(self) -> Bool { @marker.chamber == :atrium and @wave.has_reached_ventricle }
+
 pub data Recording { entries: List<Entry>, firings: List<Firing> }
 
 // Tissue together with the things that make it beat by itself.

@@ -1,0 +1,79 @@
+// Works out what each of the device's markers really was.
+import ./capture { Miss, has_spread }
+import ./heart { Heart, Tick }
+import ./pacemaker { Marker }
+import ./simulation { Entry, Recording }
+
+pub type Meaning =
+  | captured       // a pulse whose wave spread
+  | missed(Miss)   // a pulse whose wave didn't
+  | evoked         // a lead picking up the response to its own pulse
+  | heard          // a beat that the device acted on
+  | ignored        // a beat that fell in a blanking or refractory period
+  | followed_echo  // a wave from the ventricle that the device took for an atrial beat
+  | blocked_echo   // such a wave that fell in a blanking or refractory period
+
+pub data Annotation { marker: Marker, meaning: Meaning }
+
+pub data Findings { annotations: List<Annotation> }
+
+pub fn find(recording: Recording, heart: Heart) -> Findings {
+  claim result.annotations.map(annotation => annotation.marker)
+    == recording.entries.map(entry => entry.marker)
+  claim every annotation in result.annotations { is_truthful(annotation, recording, heart) }
+
+  responses = capture.responses(recording.firings, heart)
+  var annotations = List<Annotation>()
+  for index, entry in recording.entries {
+    meaning: Meaning = if entry.marker.kind != :paced {
+      signal_meaning(entry, recording.entries[..index])
+    } else if responses.miss(entry) is some(miss) {
+      :missed(miss)
+    } else {
+      :captured
+    }
+
+    annotations.push(Annotation { marker: entry.marker, meaning })
+  }
+
+  Findings { annotations }
+}
+
+// A pulse is called captured if its wave spread, and missed if it didn't. Nothing else is either.
+spec fn is_truthful(annotation: Annotation, recording: Recording, heart: Heart) -> Bool {
+  marker = annotation.marker
+  spread = has_spread(recording.firings, heart, marker.chamber, marker.tick)
+  (annotation.meaning is :captured) == (marker.kind == :paced and spread)
+    and (annotation.meaning is :missed(_)) == (marker.kind == :paced and not spread)
+}
+
+fn signal_meaning(signal: Entry, earlier: [Entry]) -> Meaning {
+  is_sensed = signal.marker.kind == :sensed
+  if signal.is_echo() {
+    return if is_sensed { :followed_echo } else { :blocked_echo }
+  }
+
+  if is_evoked(signal, earlier) { return :evoked }
+  if is_sensed { :heard } else { :ignored }
+}
+
+// A pulse's wave that comes around to its lead a second time is a new beat, and not its response.
+fn is_evoked(signal: Entry, earlier: [Entry]) -> Bool {
+  chamber = signal.marker.chamber
+  if signal.wave.source != :pulse(chamber) { return false }
+  previous = earlier.last_where(entry => entry.marker.chamber == chamber) else return false
+  previous.marker.kind == :paced and previous.marker.tick == signal.wave.started
+}
+
+pub data Totals { pulses: Int, missed: Int, ignored: Int, echoes: Int, followed_echoes: Int }
+
+pub fn Findings.totals(self) -> Totals {
+  meanings = @annotations.map(annotation => annotation.meaning)
+  Totals {
+    pulses: meanings.count(meaning => meaning is :captured | :missed(_)),
+    missed: meanings.count(meaning => meaning is :missed(_)),
+    ignored: meanings.count(meaning => meaning is :ignored),
+    echoes: meanings.count(meaning => meaning is :followed_echo | :blocked_echo),
+    followed_echoes: meanings.count(meaning => meaning is :followed_echo),
+  }
+}
