@@ -1,0 +1,89 @@
+// Finds the loops that the device sustains: a ventricular pulse echoes up to the atrium, the device
+// takes the echo for a beat, and so it paces the ventricle again.
+import ./heart { Tick }
+import ./simulation { Entry }
+
+// A loop is a runaway once it has gone around this many times.
+pub const min_laps = 4
+
+// The ventricular pulse at `to` was set off by the echo of the one at `from`.
+pub data Lap { from: Tick, to: Tick }
+
+// Each lap starts with the pulse that the one before it ended with.
+pub data Runaway { laps: List<Lap> }
+
+// The device sensed the echo of the first pulse, and the next thing that it did was the second.
+pub spec fn is_lap(lap: Lap, entries: [Entry]) -> Bool {
+  any pulse in 0..entries.size {
+    any echo in 0..pulse { is_lap_at(lap, entries, echo, pulse) }
+  }
+}
+
+spec fn is_lap_at(lap: Lap, entries: [Entry], echo: Int, pulse: Int) -> Bool {
+  0 <= echo < pulse < entries.size
+    and entries[echo].marker.chamber == :atrium
+    and entries[echo].marker.kind == :sensed
+    and entries[echo].wave.source == :pulse(:ventricle)
+    and entries[echo].wave.started == lap.from
+    and entries[pulse].marker.chamber == :ventricle
+    and entries[pulse].marker.kind == :paced
+    and entries[pulse].marker.tick == lap.to
+    and every between in echo + 1..pulse { entries[between].marker.kind is :blanked | :refractory }
+}
+
+pub spec fn is_chain(laps: [Lap]) -> Bool {
+  every index in 1..laps.size { laps[index].from == laps[index - 1].to }
+}
+
+pub fn runaways(entries: [Entry]) -> List<Runaway> {
+  claim every runaway in result {
+    runaway.laps.size >= 4
+      and is_chain(runaway.laps)
+      and every lap in runaway.laps { is_lap(lap, entries) }
+  }
+
+  // Over a long pathway, an echo can arrive after later beats, so several loops may be open at
+  // once.
+  var loops = List<Runaway>()
+  for lap in find_laps(entries) {
+    invariant every open in loops { is_chain(open.laps) }
+    invariant every open in loops {
+      every each_lap in open.laps { is_lap(each_lap, entries) }
+    }
+
+    if loops.find_last_where(open => open.laps.last()?.to == lap.from) is some(index) {
+      loops[index].laps.push(lap)
+    } else {
+      loops.push(Runaway { laps: [lap] })
+    }
+  }
+
+  loops.filter(open => open.laps.size >= min_laps)
+}
+
+fn find_laps(entries: [Entry]) -> List<Lap> {
+  claim every lap in result { is_lap(lap, entries) }
+
+  var laps = List<Lap>()
+  for index, entry in entries {
+    invariant every found in laps { is_lap(found, entries) }
+
+    if entry.marker.chamber != :ventricle or entry.marker.kind != :paced { continue }
+    at = entries[..index].find_last_where(earlier => earlier.marker.is_event()) else continue
+    trigger = entries[at]
+    if trigger.marker.chamber != :atrium or trigger.marker.kind != :sensed { continue }
+    if trigger.wave.source != :pulse(:ventricle) { continue }
+    lap = Lap { from: trigger.wave.started, to: entry.marker.tick }
+    prove is_lap_at(lap, entries, at, index)
+    laps.push(lap)
+  }
+
+  laps
+}
+
+pub fn Runaway.start(self) -> Tick { @laps[0].from }
+
+pub fn Runaway.end(self) -> Tick { @laps[@laps.size - 1].to }
+
+// Laps a minute, on average.
+pub fn Runaway.rate(self) -> F64 { 60_000.0 * F64(@laps.size) / F64(@end() - @start()) }

@@ -1,0 +1,73 @@
+import ./heart { Heart }
+import ./pacemaker { Marker }
+import ./samples { Sample }
+import ./settings { Settings }
+import ./simulation { Recording }
+import ./tissue { Wave }
+
+fn recorded(heart: Heart, settings: Settings, ticks: Tick) -> Recording {
+  simulation.record(heart, settings, ticks, (_, _) => {})
+}
+
+test "an early beat's echo starts a runaway, which ends when the device stops" {
+  recording = recorded(Sample.echo.heart(), Settings {}, 6700)
+  [runaway] = runaways(recording.entries) else panic("expected one runaway")
+  expect runaway.start() == 4657 and runaway.laps.size == 4
+  expect 119.0 < runaway.rate() <= 120.0
+  expect recording.firings.all(firing => firing.wave.started <= runaway.end())
+}
+
+test "three laps aren't yet a runaway" {
+  expect runaways(recorded(Sample.echo.heart(), Settings {}, 6600).entries).is_empty()
+}
+
+test "a pvarp that outlasts the echo prevents the runaway" {
+  expect runaways(recorded(Sample.echo.heart(), Settings { pvarp: 400 }, 8000).entries).is_empty()
+}
+
+test "following a fast atrium isn't a runaway" {
+  recording = recorded(Sample.early_beat.heart("rhythm atrium:1 every=510"), Settings {}, 4000)
+  expect recording.entries.count(entry => entry.marker.label() == "VP") >= 6
+  expect runaways(recording.entries).is_empty()
+}
+
+test "the device isn't blamed for a wave that circles by itself, even one that it started" {
+  ring = """
+    pathway ring cells=60 delay=10 recovery=200
+    join ventricle:last ring:first one-way
+    join ring:last ring:first one-way
+    join ring:45 atrium:last one-way
+    """
+
+  // The pulses after the first can't get into the ring, because the circling wave is in their way.
+  recording = recorded(Sample.early_beat.heart(ring), Settings {}, 6000)
+  expect find_laps(recording.entries).size >= min_laps
+  expect runaways(recording.entries).is_empty()
+}
+
+// The entries of a log in which the echo of each lap's first pulse sets off its second.
+fn log_of(laps: [(Tick, Tick)]) -> List<Entry> {
+  laps.flat_map(((from, to)) => {
+    echo = Wave { source: :pulse(:ventricle), started: from, has_reached_ventricle: true }
+    pulse = Wave { source: :pulse(:ventricle), started: to }
+    [
+      Entry {
+        marker: Marker { tick: to - 1, chamber: :atrium, kind: :sensed },
+        wave: echo,
+        phase: :excited,
+      },
+      Entry {
+        marker: Marker { tick: to, chamber: :ventricle, kind: :paced },
+        wave: pulse,
+        phase: :rested,
+      },
+    ]
+  })
+}
+
+test "loops that take turns, or follow one another, are found separately" {
+  turns = log_of(List.filled_by(9, lap => (10 * lap, 10 * lap + 20)))
+  later = log_of(List.filled_by(4, lap => (500 + 10 * lap, 510 + 10 * lap)))
+  expect runaways(turns + later).map(runaway => (runaway.start(), runaway.end()))
+    == [(0, 100), (10, 90), (500, 540)]
+}
