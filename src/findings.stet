@@ -1,7 +1,8 @@
-// Works out what each of the device's markers really was.
+// Works out what each of the device's markers really was, and what went wrong in a run.
 import ./capture { Miss, has_spread }
 import ./heart { Heart, Tick }
 import ./pacemaker { Marker }
+import ./runaway { Runaway }
 import ./simulation { Entry, Recording }
 
 pub type Meaning =
@@ -15,7 +16,7 @@ pub type Meaning =
 
 pub data Annotation { marker: Marker, meaning: Meaning }
 
-pub data Findings { annotations: List<Annotation> }
+pub data Findings { annotations: List<Annotation>, runaways: List<Runaway> }
 
 pub fn find(recording: Recording, heart: Heart) -> Findings {
   claim result.annotations.map(annotation => annotation.marker)
@@ -36,7 +37,7 @@ pub fn find(recording: Recording, heart: Heart) -> Findings {
     annotations.push(Annotation { marker: entry.marker, meaning })
   }
 
-  Findings { annotations }
+  Findings { annotations, runaways: runaway.runaways(recording.entries) }
 }
 
 // A pulse is called captured if its wave spread, and missed if it didn't. Nothing else is either.

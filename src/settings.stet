@@ -38,6 +38,10 @@ pub table Setting    | unit: Str | meaning: Str {
 // The name as it's typed on the command line.
 pub fn Setting.label(self) -> Text { @name.replace("_", "-") }
 
+pub fn Setting.from_label(label: Str) -> Setting? {
+  Setting.all.first_where(setting => setting.label() == label)
+}
+
 pub fn Setting.range(self) -> Text {
   match self {
     :lower_rate | :upper_rate => "from 1 to {ticks_per_minute}"

@@ -1,0 +1,64 @@
+// Puts settings and findings into words.
+import unicode
+import ./findings { Annotation, Findings }
+import ./heart { Tick, ticks_per_second }
+import ./pacemaker { Marker }
+import ./runaway { Runaway }
+import ./settings { Setting, Settings }
+
+pub fn seconds(tick: Tick) -> Text {
+  "{tick / ticks_per_second}.{(tick % ticks_per_second).zero_pad(3)} s"
+}
+
+pub fn settings_table() -> Text {
+  var rows: List<List<Text>> = [["setting", "default", "range", "meaning"]]
+  for setting in Setting.all {
+    value = "{Settings {}.get(setting)} {setting.unit}"
+    rows.push([setting.label(), value, setting.range(), setting.meaning])
+  }
+
+  unicode.format_table(rows, [])
+}
+
+// The values of these settings, in the form that `--set` takes.
+pub fn settings_lines(settings: Settings, shown: [Setting]) -> Text {
+  words = shown.map(setting => "{setting.label()}={settings.get(setting)}")
+  shown_lines = words.chunks(5).map(line => line.join(" ") + "\n")
+  shown_lines.join("")
+}
+
+// What's worth saying about a marker, if anything.
+pub fn note(annotation: Annotation) -> Text? {
+  marker = annotation.marker
+  match annotation.meaning {
+    :missed(miss) => "missed capture: {miss.reason}"
+    :ignored => "ignored beat: the {marker.chamber.name} beat during {period(marker)}"
+    :followed_echo => "echo from the ventricle, taken for an atrial beat"
+    :blocked_echo => "echo from the ventricle, blocked by {period(marker)}"
+    :evoked if marker.kind == :sensed => "the device took the response to its own pulse for a beat"
+    :captured | :heard | :evoked => none
+  }
+}
+
+fn period(marker: Marker) -> Str {
+  if marker.kind == :blanked { "a blanking period" } else { "a refractory period" }
+}
+
+pub fn summary(findings: Findings) -> Text {
+  totals = findings.totals()
+  runaways = findings.runaways.map(runaway => describe(runaway))
+  lines = [
+    "Missed captures  {totals.missed} of {totals.pulses.with_noun("pulse", "pulses")}",
+    "Ignored beats    {totals.ignored}",
+    "Echoes followed  {totals.followed_echoes} of {totals.echoes}",
+    "Runaway pacing   {if runaways.is_empty() { "none" } else { runaways.join("\n                 ") }}",
+  ]
+  lines.join("\n") + "\n"
+}
+
+fn describe(runaway: Runaway) -> Text {
+  span = "from {seconds(runaway.start())} to {seconds(runaway.end())}"
+  "{runaway.laps.size} laps at {runaway.rate().to_fixed(0)}/min, {span}"
+}
+
+expect seconds(4007) == "4.007 s"

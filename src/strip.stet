@@ -1,0 +1,112 @@
+// Draws a run as a beat strip, in panels of a few seconds each.
+import ./findings { Annotation, Findings }
+import ./heart { Chamber, Heart, Tick, ticks_per_second }
+import ./report
+import ./settings { Setting, Settings }
+import ./simulation
+
+const ticks_per_column = 40  // one small square of ECG paper
+const ticks_per_panel = 3 * ticks_per_second
+
+const legend = """
+  A atrium, V ventricle: P paced, S sensed, R in a refractory period, b in a blanking period
+  ! missed capture   ? ignored beat   ^ echo from the ventricle
+  """
+
+// The ticks from `start` up to `end`.
+type Panel { start: Tick, end: Tick }
+
+fn Panel.has(self, tick: Tick) -> Bool { @start <= tick < @end }
+
+fn Panel.column(self, tick: Tick) -> Size { (tick - @start) / ticks_per_column }
+
+type Row { label: Text, picture: Text }
+
+pub fn draw(heart: Heart, settings: Settings, ticks: Tick) -> Text {
+  require settings.conflict() is none
+
+  found = findings.find(simulation.record(heart, settings, ticks, (_, _) => {}), heart)
+  var strip = report.settings_lines(settings, Setting.all)
+  for start in 0..ticks by ticks_per_panel {
+    strip.add("\n" + draw_panel(Panel { start, end: min(start + ticks_per_panel, ticks) }, found))
+  }
+
+  "{strip}\n{legend}\n\n{report.summary(found)}"
+}
+
+fn draw_panel(panel: Panel, found: Findings) -> Text {
+  shown = found.annotations.filter(
+    annotation => panel.has(annotation.marker.tick) and is_shown(annotation)
+  )
+  var rows: List<Row> = [ruler(panel)]
+  rows.append(marker_rows(panel, shown, :atrium))
+  rows.append(marker_rows(panel, shown, :ventricle))
+  rows.append(runaway_rows(panel, found))
+
+  var text = ""
+  for row in rows {
+    text.add("{row.label.pad_end(10)}{row.picture}".trim_end() + "\n")
+  }
+
+  for annotation in shown {
+    note = report.note(annotation) else continue
+    if is_part_of_runaway(annotation, found) { continue }
+    text.add("  {report.seconds(annotation.marker.tick)}  {symbol(annotation)}  {note}\n")
+  }
+
+  text
+}
+
+// Every pulse has a response, which would only clutter the strip unless the device acted on it.
+fn is_shown(annotation: Annotation) -> Bool {
+  annotation.meaning != :evoked or annotation.marker.kind == :sensed
+}
+
+// A runaway has its own row, so its echoes don't each need a note.
+fn is_part_of_runaway(annotation: Annotation, found: Findings) -> Bool {
+  annotation.meaning == :followed_echo
+    and found.runaways.any(runaway => runaway.start() < annotation.marker.tick < runaway.end())
+}
+
+fn ruler(panel: Panel) -> Row {
+  var picture = ""
+  for second in panel.start..panel.end by ticks_per_second {
+    picture.add("|{second / ticks_per_second} s ".pad_end(ticks_per_second / ticks_per_column, '-'))
+  }
+
+  Row { label: "", picture }
+}
+
+fn symbol(annotation: Annotation) -> Text {
+  annotation.marker.label() + match annotation.meaning {
+    :missed(_) => "!"
+    :ignored => "?"
+    :followed_echo | :blocked_echo => "^"
+    :captured | :heard | :evoked => ""
+  }
+}
+
+// A marker that would touch an earlier one goes on another row, so that none is hidden or moved.
+fn marker_rows(panel: Panel, annotations: [Annotation], chamber: Chamber) -> List<Row> {
+  var rows: List<Row> = [
+    Row { label: if chamber == :atrium { "A lead" } else { "V lead" }, picture: "" },
+  ]
+  for annotation in annotations {
+    if annotation.marker.chamber != chamber { continue }
+    column = panel.column(annotation.marker.tick)
+    index = rows.find_where(row => row.picture.size <= column) else rows.size
+    if index == rows.size { rows.push(Row { label: "", picture: "" }) }
+    rows[index].picture = "{rows[index].picture.pad_end(column)}{symbol(annotation)} "
+  }
+
+  rows
+}
+
+fn runaway_rows(panel: Panel, found: Findings) -> List<Row> {
+  found.runaways.filter_map(runaway => {
+    if runaway.end() < panel.start or runaway.start() >= panel.end { return none }
+    first = panel.column(max(runaway.start(), panel.start))
+    last = panel.column(min(runaway.end(), panel.end - 1))
+    Row { label: "RUNAWAY", picture: " ".repeat(first) + ">".repeat(last - first + 1) }
+  })
+}

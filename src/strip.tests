@@ -1,0 +1,46 @@
+import ./pacemaker
+import ./samples { Sample }
+
+fn Row.text(self) -> Text { "{@label}:{@picture.trim_end()}" }
+
+test "markers stand at their times, with notes below them" {
+  lines = draw(Sample.early_beat.heart(), Settings {}, 2100).lines().map(line => "{line}")
+  for line in [
+    "          |0 s --------------------|1 s --------------------|2 s --------------------",
+    "A lead                        AP                       AP",
+    "V lead                             VP                   Vb? VP!",
+    "  1.841 s  Vb?  ignored beat: the ventricle beat during a blanking period",
+    "  2.000 s  VP!  missed capture: the cell under the lead hadn't recovered",
+    "Missed captures  1 of 4 pulses",
+    "Ignored beats    1",
+    "Runaway pacing   none",
+  ] {
+    expect lines.has(line)
+  }
+}
+
+test "a runaway is underlined across panels, and the echo that began it has a note" {
+  strip = draw(Sample.echo.heart(), Settings {}, 6700)
+  expect strip.contains("RUNAWAY   {" ".repeat(41)}{">".repeat(34)}\n")
+  expect strip.contains("RUNAWAY   {">".repeat(17)}\n")
+  expect strip.count("taken for an atrial beat") == 1 and strip.contains("  4.477 s  AS^  echo")
+  expect strip.contains("Echoes followed  5 of 5\n")
+}
+
+test "a response to a pulse is only shown if the device took it for a beat" {
+  deaf = draw(Sample.early_beat.heart(), Settings {}, 1100)
+  expect not deaf.contains("Vb") and not deaf.contains("its own pulse")
+
+  listening = draw(Sample.early_beat.heart(), Settings { blanking: 0, vrp: 0 }, 1100)
+  expect listening.contains("  1.000 s  VS  the device took the response to its own pulse")
+}
+
+test "markers that would touch are stacked" {
+  annotations = [0, 39, 119, 120].map(tick => Annotation {
+    marker: pacemaker.Marker { tick, chamber: :atrium, kind: :sensed },
+    meaning: :heard,
+  })
+
+  expect marker_rows(Panel { start: 0, end: 3000 }, annotations, :atrium).map(row => row.text())
+    == ["A lead:AS AS", ":AS", ":  AS"]
+}
