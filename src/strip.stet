@@ -4,9 +4,10 @@ import ./heart { Chamber, Heart, Tick, ticks_per_second }
 import ./report
 import ./settings { Setting, Settings }
 import ./simulation
+import ./traces { Traces, ticks_per_column }
 
-const ticks_per_column = 40  // one small square of ECG paper
 const ticks_per_panel = 3 * ticks_per_second
+const min_margin = 10
 
 const legend = """
   A atrium, V ventricle: P paced, S sensed, R in a refractory period, b in a blanking period
@@ -25,27 +26,39 @@ type Row { label: Text, picture: Text }
 pub fn draw(heart: Heart, settings: Settings, ticks: Tick) -> Text {
   require settings.conflict() is none
 
-  found = findings.find(simulation.record(heart, settings, ticks, (_, _) => {}), heart)
+  var drawn = Traces(heart)
+  recording = simulation.record(heart, settings, ticks, (now, tissue) => drawn.sample(now, tissue))
+  drawn.mark_firings(recording.firings, heart, ticks)
+  found = findings.find(recording, heart)
+
   var strip = report.settings_lines(settings, Setting.all)
   for start in 0..ticks by ticks_per_panel {
-    strip.add("\n" + draw_panel(Panel { start, end: min(start + ticks_per_panel, ticks) }, found))
+    panel = Panel { start, end: min(start + ticks_per_panel, ticks) }
+    strip.add("\n" + draw_panel(panel, drawn, found))
   }
 
-  "{strip}\n{legend}\n\n{report.summary(found)}"
+  "{strip}\n{legend}\n{traces.legend}\n\n{report.summary(found)}"
 }
 
-fn draw_panel(panel: Panel, found: Findings) -> Text {
+fn draw_panel(panel: Panel, drawn: Traces, found: Findings) -> Text {
   shown = found.annotations.filter(
     annotation => panel.has(annotation.marker.tick) and is_shown(annotation)
   )
   var rows: List<Row> = [ruler(panel)]
+  rows.append(voltage_rows(panel, drawn, :atrium))
   rows.append(marker_rows(panel, shown, :atrium))
+  for rung in drawn.rungs {
+    rows.push(Row { label: rung.label, picture: rung.picture(panel.start, panel.end) })
+  }
+
   rows.append(marker_rows(panel, shown, :ventricle))
+  rows.append(voltage_rows(panel, drawn, :ventricle))
   rows.append(runaway_rows(panel, found))
 
-  var text = ""
+  var text = "", margin = min_margin
+  for row in rows { margin = max(margin, row.label.size + 1) }
   for row in rows {
-    text.add("{row.label.pad_end(10)}{row.picture}".trim_end() + "\n")
+    text.add("{row.label.pad_end(margin)}{row.picture}".trim_end() + "\n")
   }
 
   for annotation in shown {
@@ -77,6 +90,13 @@ fn ruler(panel: Panel) -> Row {
   Row { label: "", picture }
 }
 
+fn voltage_rows(panel: Panel, drawn: Traces, chamber: Chamber) -> List<Row> {
+  lines = drawn.voltage_lines(chamber, panel.start, panel.end)
+  var rows = lines.map(picture => Row { label: "", picture })
+  rows[rows.size - 1].label = if chamber == :atrium { "A lead" } else { "V lead" }
+  rows
+}
+
 fn symbol(annotation: Annotation) -> Text {
   annotation.marker.label() + match annotation.meaning {
     :missed(_) => "!"
@@ -89,7 +109,7 @@ fn symbol(annotation: Annotation) -> Text {
 // A marker that would touch an earlier one goes on another row, so that none is hidden or moved.
 fn marker_rows(panel: Panel, annotations: [Annotation], chamber: Chamber) -> List<Row> {
   var rows: List<Row> = [
-    Row { label: if chamber == :atrium { "A lead" } else { "V lead" }, picture: "" },
+    Row { label: if chamber == :atrium { "A marker" } else { "V marker" }, picture: "" },
   ]
   for annotation in annotations {
     if annotation.marker.chamber != chamber { continue }

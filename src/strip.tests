@@ -7,8 +7,8 @@ test "markers stand at their times, with notes below them" {
   lines = draw(Sample.early_beat.heart(), Settings {}, 2100).lines().map(line => "{line}")
   for line in [
     "          |0 s --------------------|1 s --------------------|2 s --------------------",
-    "A lead                        AP                       AP",
-    "V lead                             VP                   Vb? VP!",
+    "A marker                      AP                       AP",
+    "V marker                           VP                   Vb? VP!",
     "  1.841 s  Vb?  ignored beat: the ventricle beat during a blanking period",
     "  2.000 s  VP!  missed capture: the cell under the lead hadn't recovered",
     "Missed captures  1 of 4 pulses",
@@ -42,5 +42,31 @@ test "markers that would touch are stacked" {
   })
 
   expect marker_rows(Panel { start: 0, end: 3000 }, annotations, :atrium).map(row => row.text())
-    == ["A lead:AS AS", ":AS", ":  AS"]
+    == ["A marker:AS AS", ":AS", ":  AS"]
+}
+
+const ladder = """
+  atrium                        *===...                  *===..
+                                *===...                  *===..
+                                 *===..                   *===.
+  ventricle                           *===...              o===
+                                     *===....             o===.
+                                     *===....            o====.
+  """
+
+test "the ladder shows where each wave began, and no wave for a missed capture" {
+  expect draw(Sample.early_beat.heart(), Settings {}, 2040).contains(ladder)
+}
+
+test "a lead's trace is flat at rest, and rises under the marker" {
+  lines = draw(Sample.healthy.heart(), Settings {}, 1000).lines().map(line => "{line}")
+  expect lines[4].starts_with("{" ".repeat(30)}⣸⠓⢦")
+  expect lines[5].starts_with("A lead    {"⠤".repeat(20)}⠇")
+  expect lines[6] == "A marker{" ".repeat(22)}AS"
+}
+
+test "a long name widens the margin, and a strand of one cell has one rung" {
+  heart = Sample.early_beat.heart("pathway bundle-of-his cells=1 delay=5 recovery=200")
+  strip = draw(heart, Settings {}, each(1, 40, 41, 3001))
+  expect strip.contains("\n{" ".repeat(14)}|0 s ") and strip.contains("\nbundle-of-his\nV marker")
 }
