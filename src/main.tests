@@ -21,6 +21,14 @@ test "a strip follows the settings and the length that are asked for" with scena
   })
 }
 
+test "a sweep varies the default timers, apart from one that's set" with scenarios {
+  with_hearts(() => {
+    result = run_command("sweep healthy --seconds 1 --set av-delay=200")
+    expect result.exit_code == 0 and result.stdout.contains(" av-delay=200 ")
+    expect result.stdout.contains("\npvarp\n200    250  300  350  400  450\nok     ok ")
+  })
+}
+
 test "bad input is explained, and exits with 2" with scenarios {
   (arguments, message) = each(
     ("strip missing", "\"missing\": no such file or folder"),
@@ -31,6 +39,12 @@ test "bad input is explained, and exits with 2" with scenarios {
     ("strip echo --set upper-rate=0", "upper-rate has to be from 1 to 60000"),
     ("strip echo --set upper-rate=59", "lower-rate is above upper-rate"),
     ("strip echo --set av-delay=1000", "av-delay has to be shorter than a beat at lower-rate"),
+    ("sweep echo --vary rate=1", "there's no setting rate (`pacer settings` lists them)"),
+    ("sweep echo --vary vrp=1..9", "vrp needs values such as 200..400:50 or 250,300"),
+    ("sweep echo --vary av-delay=0..9:3", "av-delay has to be 1 or more"),
+    ("sweep echo --vary vrp=1 --vary vrp=2", "vrp is already set or varied"),
+    ("sweep echo --set vrp=1 --vary vrp=2", "vrp is already set or varied"),
+    ("sweep echo --set av-delay=90 --set pvarp=2", "name a setting to sweep with --vary"),
   )
   with_hearts(() => {
     expect run_command(arguments) == CommandResult { exit_code: 2, stderr: "pacer: {message}\n" }
