@@ -6,7 +6,7 @@ import ./tissue { Firing }
 pub table Miss  | reason: Str {
   not_recovered | "the cell under the lead hadn't recovered"
   too_weak      | "it didn't fire the cell under the lead"
-  no_spread     | "it fired the cell under the lead, but no wave spread"
+  no_spread     | "its wave died out or met another before it could spread"
 }
 
 // The wave of the pulse at `tick` fired a cell of the lead's strand, 5 or more cells from the lead.

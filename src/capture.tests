@@ -35,3 +35,7 @@ test "a pulse that's met by waves on both sides hasn't spread" {
   heart = Sample.early_beat.heart("extra ventricle:10 at=995\nextra ventricle:last at=999")
   expect misses(heart, Settings { pavb: 200 }, 1100) == [some(:no_spread)]
 }
+
+test "a pulse that only just beats the heart's own wave to the lead hasn't spread" {
+  expect misses(Sample.healthy.heart(), Settings { av_delay: 160 }, 1100) == [some(:no_spread)]
+}
