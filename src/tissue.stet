@@ -125,7 +125,9 @@ pub fn Tissue.stimulate(edit self, site: Site, strength: Millivolts, wave: Wave)
   stimulus = F64(strength) / 1000.0
   if stimulus <= cell.stimulus { return }
   cell.stimulus = stimulus
-  if not cell.is_excited { cell.wave = wave }
+
+  // A cell that's already on its way up stays with the wave that gave it more of its charge.
+  if not cell.is_excited and stimulus > cell.voltage { cell.wave = wave }
 }
 
 // Advances by one tick, which is `now`, and returns the cells that fired in it.

@@ -88,6 +88,15 @@ test "a stimulus that's too weak to fire a cell never takes over a passing wave"
   expect firings.size == 20 and firings.all(firing => firing.wave.started == 0)
 }
 
+test "nor does it take over a cell that's slowly firing from an earlier stimulus" {
+  kicks = [
+    Kick { at: 0, site: site(0, 5), strength: 300 },
+    Kick { at: 2, site: site(0, 5), strength: 5 },
+  ]
+  firings = firings_after([strand(10, 10)], [], kicks, 200)
+  expect firings.size == 10 and firings.all(firing => firing.wave.started == 0)
+}
+
 test "a wave remembers that it has been through a ventricle" {
   strands = [strand(4, 4), strand(4, 4, chamber: :ventricle), strand(4, 4)]
   joins = [Join { from: site(0, 3), to: site(1, 0) }, Join { from: site(1, 3), to: site(2, 0) }]
