@@ -17,8 +17,6 @@ const legend = """
 // The ticks from `start` up to `end`.
 type Panel { start: Tick, end: Tick }
 
-fn Panel.has(self, tick: Tick) -> Bool { @start <= tick < @end }
-
 fn Panel.column(self, tick: Tick) -> Size { (tick - @start) / ticks_per_column }
 
 type Row { label: Text, picture: Text }
@@ -41,9 +39,9 @@ pub fn draw(heart: Heart, settings: Settings, ticks: Tick) -> Text {
 }
 
 fn draw_panel(panel: Panel, drawn: Traces, found: Findings) -> Text {
-  shown = found.annotations.filter(
-    annotation => panel.has(annotation.marker.tick) and is_shown(annotation)
-  )
+  first = found.annotations.partition_point(annotation => annotation.marker.tick < panel.start)
+  end = found.annotations.partition_point(annotation => annotation.marker.tick < panel.end)
+  shown = found.annotations[first..end].filter(annotation => is_shown(annotation))
   var rows: List<Row> = [ruler(panel)]
   rows.append(voltage_rows(panel, drawn, :atrium))
   rows.append(marker_rows(panel, shown, :atrium))

@@ -77,6 +77,9 @@ pub fn Tissue.new(strands: [Strand], joins: [Join]) -> Tissue {
   var cells = List<Cell>(), strand_starts = List<Size>()
   for index, strand in strands {
     strand_starts.push(cells.size)
+
+    // An impossible size fails here at once, and not after it has filled the machine's memory.
+    cells.reserve(strand.cells)
     for position in 0..strand.cells {
       var cell = Cell {
         site: Site { strand: index, cell: position },
