@@ -57,6 +57,10 @@ fn read_settings(changes: [(Text, Int)]) -> Settings {
   var chosen = Settings {}
   for (label, value) in changes {
     setting = read_setting(label)
+    if value > 0 and Tick.of(value) is none {
+      fail BadInput { message: "{label} is too large to count" }
+    }
+
     chosen = chosen.changed(setting, value) else fail out_of_range(setting)
   }
 

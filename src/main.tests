@@ -17,7 +17,7 @@ test "a strip follows the settings and the length that are asked for" with scena
     result = run_command("strip healthy --seconds 1 --set lower-rate=90 --set av-delay=100")
     expect result.exit_code == 0 and result.stderr == ""
     expect result.stdout.starts_with("lower-rate=90 upper-rate=120 av-delay=100 ")
-    expect result.stdout.contains("Missed captures  0 of 2 pulses\n")
+    expect result.stdout.contains("Missed captures  0 of 2\n")
   })
 }
 
@@ -36,6 +36,7 @@ test "bad input is explained, and exits with 2" with scenarios {
     ("strip empty", "empty: there's no lead in an atrium"),
     ("strip echo --set pvrap=1", "there's no setting pvrap (`pacer settings` lists them)"),
     ("strip echo --set pvarp=-1", "pvarp has to be 0 or more"),
+    ("strip echo --set pvarp=9000000000000000000", "pvarp is too large to count"),
     ("strip echo --set upper-rate=0", "upper-rate has to be from 1 to 60000"),
     ("strip echo --set upper-rate=59", "lower-rate is above upper-rate"),
     ("strip echo --set av-delay=1000", "av-delay has to be shorter than a beat at lower-rate"),

@@ -48,7 +48,7 @@ pub fn summary(findings: Findings) -> Text {
   totals = findings.totals()
   runaways = findings.runaways.map(runaway => describe(runaway))
   lines = [
-    "Missed captures  {totals.missed} of {totals.pulses.with_noun("pulse", "pulses")}",
+    "Missed captures  {totals.missed} of {totals.pulses}",
     "Ignored beats    {totals.ignored}",
     "Echoes followed  {totals.followed_echoes} of {totals.echoes}",
     "Runaway pacing   {if runaways.is_empty() { "none" } else { runaways.join("\n                 ") }}",

@@ -11,7 +11,7 @@ test "markers stand at their times, with notes below them" {
     "V marker                           VP                   Vb? VP!",
     "  1.841 s  Vb?  ignored beat: the ventricle beat during a blanking period",
     "  2.000 s  VP!  missed capture: the cell under the lead hadn't recovered",
-    "Missed captures  1 of 4 pulses",
+    "Missed captures  1 of 4",
     "Ignored beats    1",
     "Runaway pacing   none",
   ] {
