@@ -13,3 +13,17 @@
 5. A cell that has fired can't pass on another wave until it has had time to recover.
 6. The device is only blamed for a runaway that the echoes of its own pulses keep going.
 7. A sweep says the same about a setting as that setting's strip does.
+
+## Other rules
+- A rate becomes whole ticks by rounding its interval up, so 130 a minute is 462 ms.
+- The upper rate is counted from the chamber's last pulse or sensed beat. A pulse that would break it is put off, and not dropped. If an atrial pulse is put off, the AV delay is cut short so that the ventricle's isn't late.
+- A period of N ms covers the tick of the event that starts it and the N - 1 after it.
+- The atrium is also refractory from its own event until the ventricle's. A signal in a refractory period resets no timer either.
+- The device is switched on at 0 s with no blanking or refractory period running, and its first ventricular pulse is due one lower-rate interval later. A `rhythm` first fires after one wait.
+- Within a tick, a pulse comes first, then a ventricular signal, and then an atrial one.
+- A pulse lasts one tick. A lead senses only the firing of the cell under it.
+- A pulse that fires its cell just ahead of the heart's own wave (a fusion beat) is captured if its own wave still covers 5 cells, and is otherwise a missed capture.
+- Neither a blocked echo nor the response to the lead's own pulse counts as an ignored beat.
+- The heart runs on unseen for 500 ms after the end, so that a last pulse isn't called missed for lack of time.
+- A sweep refuses a `--vary` of a setting that's already set or varied. Its default table leaves out a timer that's been `--set`.
+- No size is limited. A heart or a sweep that's too large for memory ends with exit code 102.
