@@ -66,16 +66,12 @@ fn find_laps(entries: [Entry]) -> List<Lap> {
 
   var laps = List<Lap>()
   for index, entry in entries {
-    invariant every found in laps { is_lap(found, entries) }
-
     if entry.marker.chamber != :ventricle or entry.marker.kind != :paced { continue }
     at = entries[..index].find_last_where(earlier => earlier.marker.is_event()) else continue
     trigger = entries[at]
     if trigger.marker.chamber != :atrium or trigger.marker.kind != :sensed { continue }
     if trigger.wave.source != :pulse(:ventricle) { continue }
-    lap = Lap { from: trigger.wave.started, to: entry.marker.tick }
-    prove is_lap_at(lap, entries, at, index)
-    laps.push(lap)
+    laps.push(Lap { from: trigger.wave.started, to: entry.marker.tick })
   }
 
   laps

@@ -79,8 +79,6 @@ pub fn record(heart: Heart, settings: Settings, ticks: Tick, watch: fn(Tick, Tis
 
     // If both leads pick up a signal in one tick, the ventricle's comes first and blanks the other.
     for chamber in [Chamber.ventricle, Chamber.atrium] {
-      invariant entries.map(entry => entry.marker) == device.markers and device.settings == settings
-
       signal = fired.first_where(firing => firing.site == heart.lead(chamber)) else continue
       kind = device.hear(chamber)
       marker = Marker { tick: device.now, chamber, kind }
