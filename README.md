@@ -17,23 +17,23 @@ It exits with 0 whatever it finds, with 2 for bad input, and with 3 if its outpu
 Each column is 40 ms. Here an early ventricular beat (`VS`) echoes up the node. The device takes the echo for an atrial beat (`AS^`) and paces the ventricle (`VP`), which echoes again.
 
               |3 s --------------------|4 s --------------------|5 s --------------------
-                             ⡞⠓⢦                  ⢠⠟⠲⡄         ⡼⠓⢦         ⢀⡟⠲⡄         ⢸
-    A lead    ⠤⠤⠤⠤⠤⠤⠤⠤⠤⠤⠤⠤⠤⠤⠤⠇ ⢸⣀⣀⣀⡤⠤⠤⠤⠤⠤⠤⠤⠤⠤⠤⠤⠤⠤⠤⠼  ⣇⣀⣀⣠⠤⠤⠤⠤⠤⠤⠇ ⢸⣀⣀⣀⡤⠤⠤⠤⠤⠤⠼  ⣇⣀⣀⣠⠤⠤⠤⠤⠤⠤⠏
+                             ⡞⠓⢦                  ⢀⡟⠲⡄         ⢸⠓⢦          ⡟⠲⡄         ⢸
+    A lead    ⠤⠤⠤⠤⠤⠤⠤⠤⠤⠤⠤⠤⠤⠤⠤⠇ ⢸⣀⣀⣀⡤⠤⠤⠤⠤⠤⠤⠤⠤⠤⠤⠤⠤⠤⠤⠼  ⣇⣀⣀⣠⠤⠤⠤⠤⠤⠤⠏ ⢸⣀⣀⣀⡤⠤⠤⠤⠤⠤⠼⠁ ⣇⣀⣀⣠⠤⠤⠤⠤⠤⠤⠞
     A marker                 AS                   AS^          AS^          AS^         AS^
-    atrium                  o===...                ^==...      ^===..       ^==...
-                             o===...              ^==...      ^===...      ^==...       ^
+    atrium                  o===...                ^==...      ^===...      ^==...
+                             o===...              ^==...       ^==...      ^==....      ^
                               o===...            ^===...      ^==...      ^===...      ^=
-    node      .                o==....           ^===...      ^==....     ^===...      ^=
-              ....               o===....     ^===....     ^===...     ^===....     ^===.
-              ==....               ^===....^===....     ^====...     ^===....    ^====...
-    ventricle =....               *===.... o==...       *===...      *==....     *===...
-              =...                *===... o==....      *===....     *===....    *===....
-              =...                *===...o===...       *===....     *===...     *===....
-    V marker                     VP      VS            VP          VP           VP
-              ⡄                  ⢸⠟⠒⠦⡄   ⢸⠓⠲⡄          ⡿⠓⠲⢤        ⢸⠏⠓⠦⡄        ⢸⠙⠒⢦
-    V lead    ⣇⣀⣀⣀⣠⠤⠤⠤⠤⠤⠤⠤⠤⠤⠤⠤⠤⠤⠤⠼   ⣇⣀⣀⣀⡏  ⣇⣀⣀⣀⣠⠤⠤⠤⠤⠤⠤⠇  ⢸⣀⣀⣀⣀⡤⠤⠤⠤⠼   ⣇⣀⣀⣀⣠⠤⠤⠤⠤⠼  ⢸⣀⣀⣀⣀⡤
+    node      ..               o==.....          ^===....     ^==.....    ^===.....    ^=
+              .....              o===.....    ^===.....    ^===....    ^===.....    ^===.
+              ==....               ^===....^====....    ^====....    ^===....    ^====...
+    ventricle =....               *===.... o==.....     *===....     *==.....    *===....
+              =....               *===....o==.....     *===....     *===....    *===....
+              =....               *===...o===....      *===....     *===....    *===....
+    V marker                     VP      VS            VP           VP          VP
+              ⡄                  ⢸⠟⠒⠦⡄   ⢰⠓⠲⡄          ⡿⠙⠒⢦         ⡏⠓⠲⡄        ⢸⠙⠒⢦
+    V lead    ⣇⣀⣀⣀⣠⠤⠤⠤⠤⠤⠤⠤⠤⠤⠤⠤⠤⠤⠤⠼   ⣇⣀⣀⣀⡼  ⢹⣀⣀⣀⣠⠤⠤⠤⠤⠤⠤⠇  ⢸⣀⣀⣀⣀⡤⠤⠤⠤⠤⠇  ⣇⣀⣀⣀⣠⠤⠤⠤⠤⠼  ⢸⣀⣀⣀⣀⡤
     RUNAWAY                                            >>>>>>>>>>>>>>>>>>>>>>>>>>>>>>>>>>
-      4.477 s  AS^  echo from the ventricle, taken for an atrial beat
+      4.479 s  AS^  echo from the ventricle, taken for an atrial beat
 
     A atrium, V ventricle: P paced, S sensed, R in a refractory period, b in a blanking period
     ! missed capture   ? ignored beat   ^ echo from the ventricle
@@ -57,15 +57,15 @@ A sweep runs the heart afresh for each combination of values. `R8 E10` means 8 l
     join atrium:last node:first
     join ventricle:first node:last one-way
     rhythm atrium:first every=920
-    extra ventricle:last at=4080
+    extra ventricle:last at=4090
     lead atrium:6
     lead ventricle:16
 
 | Line | Meaning |
 |-|-|
-| `atrium`, `ventricle` or `pathway`, then `NAME cells=N delay=MS recovery=MS` | A strand. A wave takes about `delay` (2 to 15) to pass each cell, and a cell can carry another about `recovery` (150 or more) after it fires. |
+| `atrium`, `ventricle` or `pathway`, then `NAME cells=N delay=MS recovery=MS` | A strand. A wave takes about `delay` (2 to 15) to pass each cell, and a cell can't fire again until `recovery` (150 or more) after it fired. For a little longer, it may be too tired to carry a wave. |
 | `join CELL CELL`, and optionally `one-way` | Connects two cells, in both directions or only from the first to the second. |
-| `rhythm CELL every=MS` | Fires the cell whenever it has been quiet that long, as a sinus node or an escape rhythm does. |
+| `rhythm CELL every=MS` | Fires the cell whenever it has been quiet that long, as a sinus node or an escape rhythm does. If the cell hasn't recovered, it skips that beat. |
 | `extra CELL at=MS`, and optionally `every=MS` | Fires the cell at set times, if it has recovered. |
 | `lead CELL` | There's one in an atrium and one in a ventricle. Each needs 5 cells of its strand on one side. |
 
@@ -76,11 +76,12 @@ For any settings that it accepts, and any signals:
 - **The device never paces faster than its upper rate.** In its log, every pulse comes at least a minute divided by that rate after each earlier pulse or sensed beat in the same chamber. The strip's markers come from that log.
 - **A signal during a blanking period changes no timer,** and a signal is marked as blanked exactly when it falls in one.
 - **The ventricle is never left waiting:** it's paced or sensed within the lower rate's interval, rounded up to a whole tick.
+- **No cell fires twice within its strand's `recovery`,** in any heart.
 - **A pulse is called captured if its wave fired a cell of the lead's strand 5 or more cells away, and is otherwise called missed.** Working out which wave fired a cell is only tested.
 - **Every runaway that's found is 4 or more laps, end to end.** In each, the device sensed one ventricular pulse's wave in the atrium, and its next action was the next such pulse. That every runaway is found is only tested.
 
 ## What's only tested
-- The tissue: that it stays stable, that a wave's speed is within 15% of `delay`, and that a second wave is blocked at 80% of `recovery` and passes at 130%, in a uniform strand with a `recovery` of up to 600.
+- The tissue: that it stays stable, that a wave's speed is within 15% of `delay`, and that a second wave passes at 130% of `recovery`, in a uniform strand with a `recovery` of up to 600.
 - The AV delay and the refractory periods, against a separate model of the timers.
 - That the tissue gets just the pulses in the log, and that the device hears every firing under a lead.
 - Ignored beats, echoes, the reason for a miss, reading descriptions, the drawing, and that a sweep agrees with the strip.

@@ -8,7 +8,7 @@ join atrium:last node:first
 join ventricle:first node:last one-way
 
 rhythm atrium:first every=920
-extra ventricle:last at=4080
+extra ventricle:last at=4090
 
 lead atrium:6
 lead ventricle:16

@@ -19,11 +19,19 @@ test "a pulse in the last tick of a run is given time to spread" {
   expect misses(Sample.early_beat.heart(), Settings {}, 1001) == [none]
 }
 
-test "the strongest pulse can fire a tired cell, and still isn't captured" {
+test "the strongest pulse can't fire a cell that hasn't recovered" {
   heart = Sample.early_beat.heart()
   recording = simulation.record(heart, Settings { ventricular_output: 7500 }, 2100, (_, _) => {})
-  expect responses(recording.firings, heart).fired.has((:ventricle, 2000))
+  expect not responses(recording.firings, heart).fired.has((:ventricle, 2000))
   expect misses(heart, Settings { ventricular_output: 7500 }, 2100) == [none, some(:not_recovered)]
+}
+
+test "a pulse can fire a cell that's still tired when its time is up, and isn't captured" {
+  heart = Sample.early_beat.heart()
+  every_300 = Settings { lower_rate: 200, upper_rate: 200 }
+  recording = simulation.record(heart, every_300, 700, (_, _) => {})
+  expect responses(recording.firings, heart).fired.has((:ventricle, 600))
+  expect misses(heart, every_300, 700) == [none, some(:not_recovered)]
 }
 
 test "a pulse gets no credit for a wave that was already on its way" {

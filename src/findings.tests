@@ -22,10 +22,8 @@ test "a healthy heart has nothing to report" {
 
 test "a beat that's lost in blanking leads to a missed capture" {
   findings = findings_of(Sample.early_beat.heart(), Settings {}, 5000)
-
-  // The missed pulse still forces the one cell under its lead to fire.
   expect findings.between(1800, 2100)
-    == "AP captured, Ab evoked, Vb ignored, VP missed(not_recovered), Vb evoked"
+    == "AP captured, Ab evoked, Vb ignored, VP missed(not_recovered)"
   expect findings.between(4100, 4500) == "AR ignored"
   expect findings.totals()
     == Totals { pulses: 9, missed: 1, ignored: 2, echoes: 0, followed_echoes: 0 }

@@ -12,7 +12,7 @@ fn recorded(heart: Heart, settings: Settings, ticks: Tick) -> Recording {
 test "an early beat's echo starts a runaway, which ends when the device stops" {
   recording = recorded(Sample.echo.heart(), Settings {}, 6700)
   [runaway] = runaways(recording.entries) else panic("expected one runaway")
-  expect runaway.start() == 4657 and runaway.laps.size == 4
+  expect runaway.start() == 4659 and runaway.laps.size == 4
   expect 119.0 < runaway.rate() <= 120.0
   expect recording.firings.all(firing => firing.wave.started <= runaway.end())
 }

@@ -1,11 +1,9 @@
 // Runs a heart and a pacemaker together, a tick at a time.
+import ./firing_log { obeys_recovery }
 import ./heart { Chamber, ExtraBeat, Heart, Tick }
 import ./pacemaker { Marker, Pacemaker, obeys_upper_rate }
 import ./settings { Settings }
 import ./tissue { Firing, Phase, Tissue, Wave }
-
-// The strength of the heart's own beats, which is enough to fire a rested cell of any strand.
-const beat_millivolts = 2500
 
 // The heart runs on for this long after the device has stopped, so that the last pulse's wave has
 // time to spread. The slowest strand needs about a fifth of it.
@@ -33,13 +31,13 @@ fn LivingHeart.new(heart: Heart) -> LivingHeart {
 fn LivingHeart.advance(edit self, heart: Heart, now: Tick) -> List<Firing> {
   for index, rhythm in heart.rhythms {
     if now - @rhythm_starts[index] < rhythm.interval { continue }
-    @tissue.stimulate(rhythm.site, beat_millivolts, Wave { source: :rhythm, started: now })
+    @tissue.beat(rhythm.site, Wave { source: :rhythm, started: now })
     @rhythm_starts[index] = now
   }
 
   for beat in heart.extra_beats {
     if not is_due(beat, now) { continue }
-    @tissue.stimulate(beat.site, beat_millivolts, Wave { source: :extra_beat, started: now })
+    @tissue.beat(beat.site, Wave { source: :extra_beat, started: now })
   }
 
   firings = @tissue.advance(now)
@@ -61,9 +59,10 @@ fn is_due(beat: ExtraBeat, now: Tick) -> Bool {
 pub fn record(heart: Heart, settings: Settings, ticks: Tick, watch: fn(Tick, Tissue)) -> Recording {
   require settings.conflict() is none
   claim obeys_upper_rate(result.entries.map(entry => entry.marker), settings.upper_rate)
+  claim obeys_recovery(result.firings, heart.strands)
 
   var living = LivingHeart(heart), device = Pacemaker(settings)
-  var entries = List<Entry>(), firings = List<Firing>()
+  var entries = List<Entry>()
   for now in 0..ticks {
     invariant entries.map(entry => entry.marker) == device.markers and device.settings == settings
 
@@ -85,11 +84,10 @@ pub fn record(heart: Heart, settings: Settings, ticks: Tick, watch: fn(Tick, Tis
       entries.push(Entry { marker, wave: signal.wave, phase: :excited })
     }
 
-    firings.append(fired)
     watch(now, living.tissue)
   }
 
-  for now in ticks..ticks + settling_ticks { firings.append(living.advance(heart, now)) }
+  for now in ticks..ticks + settling_ticks { _ = living.advance(heart, now) }
 
-  Recording { entries, firings }
+  Recording { entries, firings: living.tissue.log.firings }
 }

@@ -1,3 +1,4 @@
+import ./description
 import ./samples { Sample }
 
 fn recorded(heart: Heart, settings: Settings, ticks: Tick) -> Recording {
@@ -46,6 +47,33 @@ test "an extra beat comes once, or repeats" {
   expect recorded(heart, Settings { ventricular_output: 0, vrp: 0, blanking: 0 }, 1500)
       .ticks_of("VS")
     == expected
+}
+
+test "an extra beat that comes before its cell has recovered changes nothing" {
+  early = Sample.echo.heart("extra ventricle:16 at={each(1001, 1150, 1279)}")
+  expect recorded(early, Settings {}, 1800) == recorded(Sample.echo.heart(), Settings {}, 1800)
+}
+
+test "nor does one at a join, where it could send up an echo of a beat that never was" {
+  joined = """
+    atrium a cells=20 delay=4 recovery=200
+    pathway n cells=10 delay=10 recovery=200
+    ventricle v cells=20 delay=3 recovery=400
+    join a:last n:first
+    join v:first n:last one-way
+    rhythm a:first every=800
+    lead a:6
+    lead v:16
+    """
+  early = description.parse("{joined}\nextra v:first at={each(1320, 1440)}")
+  expect recorded(early, Settings {}, 1600)
+    == recorded(description.parse(joined), Settings {}, 1600)
+}
+
+test "a rhythm that's faster than its cell's recovery skips beats" {
+  recording = recorded(Sample.early_beat.heart("rhythm atrium:6 every=150"), Settings {}, 800)
+  beats = recording.firings.filter(firing => firing.site == Sample.early_beat.heart().atrial_lead)
+  expect beats.map(firing => firing.tick) == [150, 450, 750, 1050]
 }
 
 test "of two signals in one tick, the ventricle's is heard first" {

@@ -23,7 +23,7 @@ test "a runaway is underlined across panels, and the echo that began it has a no
   strip = draw(Sample.echo.heart(), Settings {}, 6700)
   expect strip.contains("RUNAWAY   {" ".repeat(41)}{">".repeat(34)}\n")
   expect strip.contains("RUNAWAY   {">".repeat(17)}\n")
-  expect strip.count("taken for an atrial beat") == 1 and strip.contains("  4.477 s  AS^  echo")
+  expect strip.count("taken for an atrial beat") == 1 and strip.contains("  4.479 s  AS^  echo")
   expect strip.contains("Echoes followed  5 of 5\n")
 }
 
@@ -48,8 +48,8 @@ test "markers that would touch are stacked" {
 const ladder = """
   atrium                        *===...                  *===..
                                 *===...                  *===..
-                                 *===..                   *===.
-  ventricle                           *===...              o===
+                                 *===...                  *===.
+  ventricle                           *===....             o===
                                      *===....             o===.
                                      *===....            o====.
   """
@@ -63,6 +63,11 @@ test "a lead's trace is flat at rest, and rises under the marker" {
   expect lines[4].starts_with("{" ".repeat(30)}⣸⠓⢦")
   expect lines[5].starts_with("A lead    {"⠤".repeat(20)}⠇")
   expect lines[6] == "A marker{" ".repeat(22)}AS"
+}
+
+test "a pulse leaves a spike on the trace of a cell that can't respond" {
+  strip = draw(Sample.early_beat.heart(), Settings {}, 2040)
+  expect strip.contains("⡏⠓⠲⡄⡇\nV lead")
 }
 
 test "a long name widens the margin, and a strand of one cell has one rung" {

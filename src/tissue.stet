@@ -4,6 +4,10 @@
 //   dw/dt = recovery_rate * (v - fatigue_decay * w)
 //
 // v is a cell's `voltage`, w is its `fatigue`, and t is in ticks.
+//
+// The equations only make a tired cell harder to fire, and a strong stimulus or a neighbor across a
+// join can still force it. So each cell is also refractory until its recovery time is up.
+import ./firing_log { FiringLog }
 import ./heart { Chamber, Delay, Join, Recovery, Site, Strand, Tick }
 
 const threshold = 0.1
@@ -22,6 +26,9 @@ const rested_fatigue = 0.025
 // The step is sized to keep the equations stable under a stimulus of up to this strength.
 pub const max_millivolts = 7500
 
+// The strength of the heart's own beats, which is enough to fire a rested cell of any strand.
+const beat_millivolts = 2500
+
 pub type Millivolts = Int where 0 <= it <= max_millivolts
 
 pub type Source = pulse(Chamber) | rhythm | extra_beat
@@ -32,6 +39,11 @@ pub data Firing { tick: Tick, site: Site, wave: Wave }
 
 pub type Phase = rested | excited | recovering
 
+type Stage =
+  | ready       // its recovery time is up, though it may still be tired
+  | excited     // it has fired, and its voltage hasn't yet fallen
+  | refractory  // its voltage has fallen, and can't rise again until its recovery time is up
+
 type Cell {
   site: Site,
   is_ventricular: Bool,
@@ -41,7 +53,8 @@ type Cell {
   voltage: F64 = 0.0,
   fatigue: F64 = 0.0,
   stimulus: F64 = 0.0,
-  is_excited: Bool = false,
+  spike: F64 = 0.0,  // a stimulus of the last tick that the cell wasn't ready for
+  stage: Stage = :ready,
   wave: Wave? = none,  // the wave that fired this cell, or that is now charging it
 }
 
@@ -49,6 +62,7 @@ type Cell {
 type Inlet { from: Size, is_one_way: Bool = false }
 
 pub type Tissue {
+  pub readonly log: FiringLog,
   cells: List<Cell>,
   strand_starts: List<Size>,
   steps_per_tick: Int,
@@ -74,6 +88,8 @@ fn stable_steps_per_tick(cells: [Cell]) -> Int {
 }
 
 pub fn Tissue.new(strands: [Strand], joins: [Join]) -> Tissue {
+  claim result.log.strands == strands
+
   var cells = List<Cell>(), strand_starts = List<Size>()
   for index, strand in strands {
     strand_starts.push(cells.size)
@@ -103,21 +119,23 @@ pub fn Tissue.new(strands: [Strand], joins: [Join]) -> Tissue {
 
   steps_per_tick = stable_steps_per_tick(cells)
   voltages = List.filled(cells.size, 0.0)
-  Tissue { cells, strand_starts, steps_per_tick, voltages }
+  Tissue { log: FiringLog(strands), cells, strand_starts, steps_per_tick, voltages }
 }
 
 fn Tissue.index(self, site: Site) -> Int { @strand_starts[site.strand] + site.cell }
 
-pub fn Tissue.voltage(self, site: Site) -> F64 { @cells[@index(site)].voltage }
+// What a lead on this cell would read. A pulse shows there even if the cell can't respond.
+pub fn Tissue.voltage(self, site: Site) -> F64 {
+  cell = @cells[@index(site)]
+  cell.voltage + cell.spike
+}
 
 pub fn Tissue.phase(self, site: Site) -> Phase {
   cell = @cells[@index(site)]
-  if cell.is_excited {
-    :excited
-  } else if cell.fatigue > rested_fatigue {
-    :recovering
-  } else {
-    :rested
+  match cell.stage {
+    :ready => if cell.fatigue > rested_fatigue { :recovering } else { :rested }
+    :excited => :excited
+    :refractory => :recovering
   }
 }
 
@@ -130,25 +148,33 @@ pub fn Tissue.stimulate(edit self, site: Site, strength: Millivolts, wave: Wave)
   cell.stimulus = stimulus
 
   // A cell that's already on its way up stays with the wave that gave it more of its charge.
-  if not cell.is_excited and stimulus > cell.voltage { cell.wave = wave }
+  if cell.stage == :ready and stimulus > cell.voltage { cell.wave = wave }
+}
+
+// Starts one of the heart's own beats in the next tick, unless the cell hasn't recovered.
+pub fn Tissue.beat(edit self, site: Site, wave: Wave) {
+  if @cells[@index(site)].stage == :ready { @stimulate(site, beat_millivolts, wave) }
 }
 
 // Advances by one tick, which is `now`, and returns the cells that fired in it.
 pub fn Tissue.advance(edit self, now: Tick) -> List<Firing> {
+  claim @log.strands == old @log.strands
+
   for _ in 0..@steps_per_tick { @integrate(1.0 / F64(@steps_per_tick)) }
   @follow_waves()
 
-  var firings = List<Firing>()
+  earlier = @log.firings.size
   for edit cell in @cells {
+    cell.spike = if cell.stage == :ready { 0.0 } else { cell.stimulus }
     cell.stimulus = 0.0
-    if cell.is_excited {
-      cell.is_excited = cell.voltage > reset_voltage
-    } else if cell.voltage > firing_voltage {
-      firings.push(cell.fire(now))
+    if cell.stage != :ready {
+      cell.rest(has_recovered: @log.has_recovered(cell.site, now + 1))
+    } else if cell.voltage > firing_voltage and @log.has_recovered(cell.site, now) {
+      @log.add(cell.fire(now))
     }
   }
 
-  firings
+  @log.firings[earlier..]
 }
 
 fn Tissue.integrate(edit self, step: F64) {
@@ -162,7 +188,9 @@ fn Tissue.integrate(edit self, step: F64) {
     }
 
     excitation = v * (v - threshold) * (1.0 - v)
-    cell.voltage += step * (excitation - cell.fatigue + cell.coupling * inflow + cell.stimulus)
+    stimulus = if cell.stage == :ready { cell.stimulus } else { 0.0 }
+    cell.voltage += step * (excitation - cell.fatigue + cell.coupling * inflow + stimulus)
+    if cell.stage == :refractory and cell.voltage > reset_voltage { cell.voltage = reset_voltage }
     cell.fatigue += step * cell.recovery_rate * (v - fatigue_decay * cell.fatigue)
   }
 }
@@ -170,7 +198,7 @@ fn Tissue.integrate(edit self, step: F64) {
 // Gives each cell that's being charged the wave that's charging it.
 fn Tissue.follow_waves(edit self) {
   for index in 0..@cells.size {
-    if @cells[index].voltage > charging_voltage {
+    if @cells[index].stage == :ready and @cells[index].voltage > charging_voltage {
       wave = @cells[@charger_of(index)].wave
       @cells[index].wave = wave
     }
@@ -180,7 +208,7 @@ fn Tissue.follow_waves(edit self) {
 // Current runs downhill, so this climbs from a cell until it reaches one that has fired, or a peak.
 fn Tissue.charger_of(self, index: Size) -> Size {
   var at = index
-  while not @cells[at].is_excited {
+  while @cells[at].stage == :ready {
     highest = @cells[at].inlets.max_by(inlet => @cells[inlet.from].voltage) else break
     if @cells[highest.from].voltage <= @cells[at].voltage { break }
     at = highest.from
@@ -193,6 +221,17 @@ fn Cell.fire(edit self, now: Tick) -> Firing {
   var wave = @wave else panic("only a wave or a stimulus can charge a cell")
   if @is_ventricular { wave.has_reached_ventricle = true }
   @wave = wave
-  @is_excited = true
+  @stage = :excited
   Firing { tick: now, site: @site, wave }
+}
+
+// Moves a cell that has fired on to its stage for the next tick.
+fn Cell.rest(edit self, has_recovered: Bool) {
+  if has_recovered {
+    // A slower neighbor may still be holding it up, which mustn't count as a new firing.
+    @voltage = min(@voltage, reset_voltage)
+    @stage = :ready
+  } else if @voltage <= reset_voltage {
+    @stage = :refractory
+  }
 }

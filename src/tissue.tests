@@ -36,25 +36,49 @@ test "a wave fires each cell once, in order, within 15% of the delay" {
   expect 85 * delay <= 10 * ten_cells <= 115 * delay
 }
 
-test "a second wave is blocked at 80% of the recovery time, and passes at 130%" {
+test "a second wave is blocked within the recovery time, and passes at 130% of it" {
   delay = each(2, 4, 10, 15)
   recovery = each(150, 300, 600)
-  (percent, waves) = each((10, 1), (50, 1), (80, 1), (130, 2))
+  (percent, waves) = each((10, 1), (50, 1), (80, 1), (99, 1), (130, 2))
   gap = recovery * percent / 100
   kicks = [Kick { at: 0, site: site(0, 3) }, Kick { at: gap, site: site(0, 3) }]
   firings = firings_after([strand(12, delay, recovery)], [], kicks, gap + 300)
   expect times_at(firings, site(0, 11)).size == waves
 }
 
-test "the strongest stimulus fires only the nearest cells of a strand that hasn't recovered" {
+test "the strongest stimulus fires nothing in a strand that hasn't recovered" {
   delay = each(2, 3, 8, 15)
-  gap = each(130, 160, 190, 220)
+  gap = each(130, 160, 190, 220, 299)
   cell = each(0, 6)
   again = Kick { at: gap, site: site(0, cell), strength: max_millivolts }
   firings =
     firings_after([strand(13, delay, 300)], [], [Kick { at: 0, site: again.site }, again], 600)
-  forced = firings.filter(firing => firing.wave.started == gap)
-  expect forced.all(firing => (firing.site.cell - cell).abs() <= 2)
+  expect firings.size == 13 and firings.all(firing => firing.wave.started == 0)
+}
+
+test "a cell can fire again on the very tick that its recovery time is up" {
+  (gap, times) = each((299, [0][..]), (300, [0, 300][..]))
+  kicks = [Kick { at: 0, site: site(0, 0) }, Kick { at: gap, site: site(0, 0) }]
+  expect times_at(firings_after([strand(1, 4, 300)], [], kicks, 400), site(0, 0)) == times
+}
+
+test "a cell that hasn't recovered passes no stimulus across a join" {
+  strands = [strand(6, each(2, 10), 400), strand(6, each(2, 10), 150)]
+  joins = [Join { from: site(0, 0), to: site(1, 0), is_one_way: each(false, true) }]
+  again = Kick { at: each(200, 279, 399), site: site(0, 0), strength: max_millivolts }
+  firings = firings_after(strands, joins, [Kick { at: 0, site: site(0, 0) }, again], 500)
+  expect firings.size == 12
+}
+
+test "one cell that's slow to recover passes on every other wave" {
+  strands = [strand(6, 4, 150), strand(1, each(2, 10), 400), strand(6, 4, 150)]
+  joins = [
+    Join { from: site(0, 5), to: site(1, 0), is_one_way: true },
+    Join { from: site(1, 0), to: site(2, 0), is_one_way: true },
+  ]
+  kicks = List.filled_by(4, beat => Kick { at: 280 * beat, site: site(0, 0) })
+  arrivals = firings_after(strands, joins, kicks, 1100).filter(firing => firing.site == site(2, 5))
+  expect arrivals.map(firing => firing.wave.started) == [0, 560]
 }
 
 test "a weak stimulus fires nothing" {
