@@ -20,6 +20,10 @@ const reset_voltage = 0.1
 // Above this voltage, a cell that hasn't fired is being charged by some wave.
 const charging_voltage = 0.02
 
+// A cell passes its wave on for this long after it fires. That's five times the longest delay, and
+// half of the shortest recovery, so no neighbor can take the same wave twice.
+const passing_ticks = 75
+
 // Above this fatigue, a cell can't be relied on to pass a wave along.
 const rested_fatigue = 0.025
 
@@ -41,7 +45,8 @@ pub type Phase = rested | excited | recovering
 
 type Stage =
   | ready       // its recovery time is up, though it may still be tired
-  | excited     // it has fired, and its voltage hasn't yet fallen
+  | passing     // it has just fired, and can fire its neighbors
+  | spent       // its voltage hasn't yet fallen, but it can no longer fire a neighbor
   | refractory  // its voltage has fallen, and can't rise again until its recovery time is up
 
 type Cell {
@@ -55,6 +60,7 @@ type Cell {
   stimulus: F64 = 0.0,
   spike: F64 = 0.0,  // a stimulus of the last tick that the cell wasn't ready for
   stage: Stage = :ready,
+  passes_until: Tick = 0,
   wave: Wave? = none,  // the wave that fired this cell, or that is now charging it
 }
 
@@ -66,7 +72,20 @@ pub type Tissue {
   cells: List<Cell>,
   strand_starts: List<Size>,
   steps_per_tick: Int,
-  voltages: List<F64>,  // each cell's voltage at the start of the step that's being taken
+  voltages: List<F64>,      // each cell's voltage at the start of the step that's being taken
+  drive_limits: List<F64>,  // each cell's `drive_limit` in this tick, kept here for speed
+}
+
+// The voltage that a ready neighbor feels. A cell with a long recovery stays excited for long
+// enough to fire a quicker neighbor several times, so once it has passed its wave it seems at rest.
+fn Cell.drive(self) -> F64 { drive(@voltage, @drive_limit()) }
+
+fn Cell.drive_limit(self) -> F64 {
+  if @stage is :ready | :passing { F64.infinity() } else { 0.0 }
+}
+
+fn drive(voltage: F64, limit: F64) -> F64 {
+  if voltage < limit { voltage } else { limit }
 }
 
 // In a smooth cable, a wave's speed is sqrt(coupling / 2) * (1 - 2 * threshold), which gives the
@@ -119,7 +138,14 @@ pub fn Tissue.new(strands: [Strand], joins: [Join]) -> Tissue {
 
   steps_per_tick = stable_steps_per_tick(cells)
   voltages = List.filled(cells.size, 0.0)
-  Tissue { log: FiringLog(strands), cells, strand_starts, steps_per_tick, voltages }
+  Tissue {
+    log: FiringLog(strands),
+    cells,
+    strand_starts,
+    steps_per_tick,
+    voltages,
+    drive_limits: voltages,
+  }
 }
 
 fn Tissue.index(self, site: Site) -> Int { @strand_starts[site.strand] + site.cell }
@@ -134,7 +160,7 @@ pub fn Tissue.phase(self, site: Site) -> Phase {
   cell = @cells[@index(site)]
   match cell.stage {
     :ready => if cell.fatigue > rested_fatigue { :recovering } else { :rested }
-    :excited => :excited
+    :passing | :spent => :excited
     :refractory => :recovering
   }
 }
@@ -160,6 +186,7 @@ pub fn Tissue.beat(edit self, site: Site, wave: Wave) {
 pub fn Tissue.advance(edit self, now: Tick) -> List<Firing> {
   claim @log.strands == old @log.strands
 
+  for index, cell in @cells { @drive_limits[index] = cell.drive_limit() }
   for _ in 0..@steps_per_tick { @integrate(1.0 / F64(@steps_per_tick)) }
   @follow_waves()
 
@@ -168,7 +195,7 @@ pub fn Tissue.advance(edit self, now: Tick) -> List<Firing> {
     cell.spike = if cell.stage == :ready { 0.0 } else { cell.stimulus }
     cell.stimulus = 0.0
     if cell.stage != :ready {
-      cell.rest(has_recovered: @log.has_recovered(cell.site, now + 1))
+      cell.rest(now + 1, has_recovered: @log.has_recovered(cell.site, now + 1))
     } else if cell.voltage > firing_voltage and @log.has_recovered(cell.site, now) {
       @log.add(cell.fire(now))
     }
@@ -181,18 +208,28 @@ fn Tissue.integrate(edit self, step: F64) {
   for index, cell in @cells { @voltages[index] = cell.voltage }
   for edit cell in @cells {
     v = cell.voltage
-    var inflow = 0.0
-    for inlet in cell.inlets {
-      difference = @voltages[inlet.from] - v
-      if difference > 0.0 or not inlet.is_one_way { inflow += difference }
+    var change = v * (v - threshold) * (1.0 - v) - cell.fatigue
+    if cell.stage == :ready {
+      change += cell.coupling * cell.inflow(from => drive(@voltages[from], @drive_limits[from]))
+      cell.voltage += step * (change + cell.stimulus)
+    } else {
+      change += cell.coupling * cell.inflow(from => @voltages[from])
+      cell.voltage += step * change
+      if cell.stage == :refractory and cell.voltage > reset_voltage { cell.voltage = reset_voltage }
     }
 
-    excitation = v * (v - threshold) * (1.0 - v)
-    stimulus = if cell.stage == :ready { cell.stimulus } else { 0.0 }
-    cell.voltage += step * (excitation - cell.fatigue + cell.coupling * inflow + stimulus)
-    if cell.stage == :refractory and cell.voltage > reset_voltage { cell.voltage = reset_voltage }
     cell.fatigue += step * cell.recovery_rate * (v - fatigue_decay * cell.fatigue)
   }
+}
+
+fn Cell.inflow(self, voltage_of: fn(Size) -> F64) -> F64 {
+  var inflow = 0.0
+  for inlet in @inlets {
+    difference = voltage_of(inlet.from) - @voltage
+    if not inlet.is_one_way or difference > 0.0 { inflow += difference }
+  }
+
+  inflow
 }
 
 // Gives each cell that's being charged the wave that's charging it.
@@ -209,8 +246,8 @@ fn Tissue.follow_waves(edit self) {
 fn Tissue.charger_of(self, index: Size) -> Size {
   var at = index
   while @cells[at].stage == :ready {
-    highest = @cells[at].inlets.max_by(inlet => @cells[inlet.from].voltage) else break
-    if @cells[highest.from].voltage <= @cells[at].voltage { break }
+    highest = @cells[at].inlets.max_by(inlet => @cells[inlet.from].drive()) else break
+    if @cells[highest.from].drive() <= @cells[at].voltage { break }
     at = highest.from
   }
 
@@ -221,17 +258,20 @@ fn Cell.fire(edit self, now: Tick) -> Firing {
   var wave = @wave else panic("only a wave or a stimulus can charge a cell")
   if @is_ventricular { wave.has_reached_ventricle = true }
   @wave = wave
-  @stage = :excited
+  @stage = :passing
+  @passes_until = now + passing_ticks
   Firing { tick: now, site: @site, wave }
 }
 
 // Moves a cell that has fired on to its stage for the next tick.
-fn Cell.rest(edit self, has_recovered: Bool) {
+fn Cell.rest(edit self, next: Tick, has_recovered: Bool) {
   if has_recovered {
     // A slower neighbor may still be holding it up, which mustn't count as a new firing.
     @voltage = min(@voltage, reset_voltage)
     @stage = :ready
   } else if @voltage <= reset_voltage {
     @stage = :refractory
+  } else if next > @passes_until {
+    @stage = :spent
   }
 }

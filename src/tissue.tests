@@ -150,3 +150,15 @@ test "the equations stay stable however the cells are joined and driven" (
   kicks = stimuli.map(((at, cell, strength)) => Kick { at, site: site(0, cell), strength })
   _ = firings_after([strand(6, delays.0, 150), strand(6, delays.1)], joins, kicks, 300)
 }
+
+test "a cell that stays excited for a long time passes on just one wave" {
+  strands = [strand(4, each(3, 8, 15), each(1000, 2000)), strand(4, each(3, 8, 15), 150)]
+  joins = [Join { from: site(0, 3), to: site(1, 0), is_one_way: each(false, true) }]
+  expect firings_after(strands, joins, [Kick { at: 0, site: site(0, 0) }], 900).size == 8
+}
+
+test "nor does it send a wave back to the strand that fired it" {
+  strands = [strand(4, each(3, 8, 15), 150), strand(4, each(3, 8, 15), 2000)]
+  joins = [Join { from: site(0, 3), to: site(1, 0) }]
+  expect firings_after(strands, joins, [Kick { at: 0, site: site(0, 0) }], 900).size == 8
+}
