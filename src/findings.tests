@@ -1,8 +1,8 @@
-import ./heart { Chamber, Delay, ExtraBeat, Join, Rhythm, Site, Strand }
+import ./heart { Chamber }
 import ./samples { Sample }
 import ./settings { Settings }
 import ./simulation
-import ./tissue { Millivolts }
+import ./trials { Trial, trial_ticks }
 
 fn findings_of(heart: Heart, settings: Settings, ticks: Tick) -> Findings {
   find(simulation.record(heart, settings, ticks, (_, _) => {}), heart)
@@ -47,69 +47,6 @@ test "a pulse's wave that circles back to its lead is a new beat" {
     """
   findings = findings_of(Sample.early_beat.heart(ring), Settings {}, 1700)
   expect findings.between(1000, 1700) == "VP captured, Vb evoked, VS heard"
-}
-
-type Cell = Int where 0 <= it < 10
-type Period = Int where 0 <= it <= 400
-type StrandIndex = Int where 0 <= it < 3
-type Place { strand: StrandIndex, cell: Cell }
-
-fn Place.site(self) -> Site { Site { strand: @strand, cell: @cell } }
-
-// An atrium, a pathway and a ventricle, tangled together in any way, under a fast pacemaker.
-type Trial {
-  tissues: [(Delay, Period); 3],
-  joins: [(Place, Place, Bool)?; 4],
-  beats: [(Place, Period)?; 2],
-  sinus: Period,
-  leads: (Cell, Cell),
-  outputs: (Millivolts, Millivolts),
-  periods: [Period; 5],
-}
-
-const trial_ticks = 1500
-
-fn Trial.heart(self) -> Heart {
-  chambers: [Chamber?; 3] = [some(:atrium), none, some(:ventricle)]
-  Heart {
-    strands: List.filled_by(3, index => {
-      (delay, extra_recovery) = @tissues[index]
-      Strand {
-        name: "s",
-        chamber: chambers[index],
-        cells: 10,
-        delay,
-        recovery: 150 + extra_recovery,
-      }
-    }),
-    joins: @joins.filter_map(join => {
-      (from, to, is_one_way) = try join
-      Join { from: from.site(), to: to.site(), is_one_way }
-    }),
-    rhythms: [Rhythm { site: Site { strand: 0, cell: 0 }, interval: 1 + 3 * @sinus }],
-    extra_beats: @beats.filter_map(beat => {
-      (place, at) = try beat
-      ExtraBeat { site: place.site(), at: 3 * at }
-    }),
-    atrial_lead: Site { strand: 0, cell: @leads.0 },
-    ventricular_lead: Site { strand: 2, cell: @leads.1 },
-  }
-}
-
-fn Trial.settings(self) -> Settings {
-  [pvarp, vrp, blanking, pvab, pavb] = @periods
-  Settings {
-    lower_rate: 150,
-    upper_rate: 220,
-    av_delay: 100,
-    pvarp,
-    vrp,
-    blanking,
-    pvab,
-    pavb,
-    atrial_output: @outputs.0,
-    ventricular_output: @outputs.1,
-  }
 }
 
 test "in any heart, the device's log matches what happened in the tissue" (trial: Trial) {

@@ -1,5 +1,6 @@
 import ./description
 import ./samples { Sample }
+import ./trials { Trial, trial_ticks }
 
 fn recorded(heart: Heart, settings: Settings, ticks: Tick) -> Recording {
   record(heart, settings, ticks, (_, _) => {})
@@ -68,6 +69,38 @@ test "nor does one at a join, where it could send up an echo of a beat that neve
   early = description.parse("{joined}\nextra v:first at={each(1320, 1440)}")
   expect recorded(early, Settings {}, 1600)
     == recorded(description.parse(joined), Settings {}, 1600)
+}
+
+test "an extra beat fires a cell that many joins are draining" {
+  joins = List.filled_by(each(3, 6, 12), cell => "join ventricle:16 slow:{cell + 1}\n").join("")
+  heart = Sample.early_beat.heart(
+    "pathway slow cells=12 delay=15 recovery=200\n{joins}extra ventricle:16 at=100"
+  )
+  expect recorded(heart, Settings {}, 200).ticks_of("VS") == [100]
+}
+
+test "in any heart, an extra beat fires its cell if it has recovered, and else changes nothing" (
+  trial: Trial,
+  choice: u16,
+  percent: u8,
+) {
+  var heart = trial.heart()
+  without = recorded(heart, trial.settings(), trial_ticks)
+
+  // The beat follows one of the run's firings, by up to 127% of that cell's recovery time.
+  chosen = without.firings[Int(choice) % without.firings.size]
+  recovery = heart.strands[chosen.site.strand].recovery
+  beat = ExtraBeat { site: chosen.site, at: chosen.tick + 1 + recovery * Int(percent) / 200 }
+  if beat.at >= trial_ticks + settling_ticks { return }
+  heart.extra_beats.push(beat)
+  with_beat = recorded(heart, trial.settings(), trial_ticks)
+
+  own = without.firings.filter(firing => firing.site == beat.site)
+  if own.any(firing => firing.tick < beat.at < firing.tick + recovery) {
+    expect with_beat == without
+  } else {
+    expect with_beat.firings.any(firing => firing.site == beat.site and firing.tick == beat.at)
+  }
 }
 
 test "a rhythm that's faster than its cell's recovery skips beats" {

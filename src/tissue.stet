@@ -30,7 +30,7 @@ const rested_fatigue = 0.025
 // The step is sized to keep the equations stable under a stimulus of up to this strength.
 pub const max_millivolts = 7500
 
-// The strength of the heart's own beats, which is enough to fire a rested cell of any strand.
+// The strength of the heart's own beats, which is enough to start a wave in any rested strand.
 const beat_millivolts = 2500
 
 pub type Millivolts = Int where 0 <= it <= max_millivolts
@@ -58,7 +58,8 @@ type Cell {
   voltage: F64 = 0.0,
   fatigue: F64 = 0.0,
   stimulus: F64 = 0.0,
-  spike: F64 = 0.0,  // a stimulus of the last tick that the cell wasn't ready for
+  is_beating: Bool = false,  // it fires in the next tick, even if its neighbors drain the stimulus
+  spike: F64 = 0.0,          // a stimulus of the last tick that the cell wasn't ready for
   stage: Stage = :ready,
   passes_until: Tick = 0,
   wave: Wave? = none,  // the wave that fired this cell, or that is now charging it
@@ -179,7 +180,10 @@ pub fn Tissue.stimulate(edit self, site: Site, strength: Millivolts, wave: Wave)
 
 // Starts one of the heart's own beats in the next tick, unless the cell hasn't recovered.
 pub fn Tissue.beat(edit self, site: Site, wave: Wave) {
-  if @cells[@index(site)].stage == :ready { @stimulate(site, beat_millivolts, wave) }
+  index = @index(site)
+  if @cells[index].stage != :ready { return }
+  @stimulate(site, beat_millivolts, wave)
+  @cells[index].is_beating = true
 }
 
 // Advances by one tick, which is `now`, and returns the cells that fired in it.
@@ -193,10 +197,12 @@ pub fn Tissue.advance(edit self, now: Tick) -> List<Firing> {
   earlier = @log.firings.size
   for edit cell in @cells {
     cell.spike = if cell.stage == :ready { 0.0 } else { cell.stimulus }
+    is_due = cell.is_beating or cell.voltage > firing_voltage
     cell.stimulus = 0.0
+    cell.is_beating = false
     if cell.stage != :ready {
       cell.rest(now + 1, has_recovered: @log.has_recovered(cell.site, now + 1))
-    } else if cell.voltage > firing_voltage and @log.has_recovered(cell.site, now) {
+    } else if is_due and @log.has_recovered(cell.site, now) {
       @log.add(cell.fire(now))
     }
   }
