@@ -24,7 +24,7 @@
 - Within a tick, a pulse comes first, then a ventricular signal, and then an atrial one.
 - A cell can only fire its neighbors in the 75 ms after its own firing, however long it stays excited.
 - A pulse lasts one tick. A lead senses only the firing of the cell under it.
-- A pulse that fires its cell just ahead of the heart's own wave (a fusion beat) is captured if its own wave still covers 5 cells, and is otherwise a missed capture.
+- A pulse that fires its cell just ahead of the heart's own wave (a fusion beat) is captured if its own wave still covers 5 cells, and is otherwise a missed capture. If both charge the cell together, either may get the credit, even a pulse that's too weak to capture alone.
 - Neither a blocked echo nor the response to the lead's own pulse counts as an ignored beat.
 - The heart runs on unseen for 500 ms after the end, so that a last pulse isn't called missed for lack of time.
 - A sweep refuses a `--vary` of a setting that's already set or varied. Its default table leaves out a timer that's been `--set`.
