@@ -27,12 +27,16 @@ pub type Pacemaker {
 }
   claim @settings.conflict() is none
   claim obeys_upper_rate(@markers, @settings.upper_rate)
+  claim obeys_lower_rate(@markers, @settings.lower_rate, @now + 1)
+  claim obeys_blanking(@markers, @settings)
+  claim is_timed_by_events(@markers, @settings, @now)
 
   // The ventricle has had an event, or the device was switched on, within the lower rate's
   // interval.
   claim (@now - (@timers.ventricular_event else 0)) * @settings.lower_rate < 60_000
 
   // The timers agree with the log.
+  claim @timers == timers_after(@markers)
   claim is_latest(@timers.atrial_event, @markers, :atrium, false, @now)
   claim is_latest(@timers.atrial_pulse, @markers, :atrium, true, @now)
   claim is_latest(@timers.ventricular_event, @markers, :ventricle, false, @now)
@@ -44,6 +48,72 @@ pub spec fn obeys_upper_rate(markers: [Marker], rate: Int) -> Bool {
       if markers[later].kind == :paced and starts(markers[earlier], markers[later].chamber, false) {
         (markers[later].tick - markers[earlier].tick) * rate >= 60_000
       }
+    }
+  }
+}
+
+// At each of the first `ticks`, less than a minute divided by the rate has passed since the device
+// was switched on, or since some event in the ventricle.
+pub spec fn obeys_lower_rate(markers: [Marker], rate: Int, ticks: Int) -> Bool {
+  every tick in 0..ticks { tick * rate < 60_000 or has_recent_beat(markers, rate, tick) }
+}
+
+spec fn has_recent_beat(markers: [Marker], rate: Int, tick: Int) -> Bool {
+  any marker in markers {
+    starts(marker, :ventricle, false)
+      and marker.tick <= tick
+      and (tick - marker.tick) * rate < 60_000
+  }
+}
+
+// A signal is marked as blanked exactly if it falls in a blanking period of an earlier entry.
+pub spec fn obeys_blanking(markers: [Marker], settings: Settings) -> Bool {
+  every index, marker in markers {
+    if marker.kind != :paced {
+      (marker.kind == :blanked)
+        == is_blanked(markers[..index], marker.chamber, settings, marker.tick)
+    }
+  }
+}
+
+// All that the device did up to `now` is what its timers say, when they're started by events alone:
+// each pulse was due, none that was due is missing, and each signal was judged by those timers. So
+// a blanked or refractory signal has no effect on anything after it.
+pub spec fn is_timed_by_events(markers: [Marker], settings: Settings, now: Tick) -> Bool {
+  last = markers.last() else return has_no_pulse_due(Timers {}, settings, 0, now)
+  earlier = markers[..markers.size - 1]
+  timers = timers_after(earlier)
+  has_no_pulse_due(timers_after(markers), settings, last.tick, now)
+    and if last.kind == :paced {
+      last.tick > 0
+        and timers.due_pulse(settings, last.tick) == last.chamber
+        and is_timed_by_events(earlier, settings, last.tick - 1)
+    } else {
+      timers.judge(last.chamber, settings, last.tick) == last.kind
+        and is_timed_by_events(earlier, settings, last.tick)
+    }
+}
+
+spec fn has_no_pulse_due(timers: Timers, settings: Settings, after: Tick, until: Tick) -> Bool {
+  after <= until and every tick in after + 1..=until { timers.due_pulse(settings, tick) is none }
+}
+
+spec fn timers_after(markers: [Marker]) -> Timers {
+  last = markers.last() else return Timers {}
+  timers = timers_after(markers[..markers.size - 1])
+  match (last.kind, last.chamber) {
+    (:blanked | :refractory, _) => timers
+    (_, :ventricle) => Timers {
+      ..timers,
+      ventricular_event: last.tick,
+      is_awaiting_ventricle: false,
+    }
+    (:sensed, :atrium) => Timers { ..timers, atrial_event: last.tick, is_awaiting_ventricle: true }
+    (:paced, :atrium) => Timers {
+      ..timers,
+      atrial_event: last.tick,
+      atrial_pulse: last.tick,
+      is_awaiting_ventricle: true,
     }
   }
 }
@@ -81,10 +151,14 @@ spec fn blanking_after(marker: Marker, chamber: Chamber, settings: Settings) -> 
   }
 }
 
-spec fn Pacemaker.is_in_blanking_period(self, chamber: Chamber) -> Bool {
-  any marker in @markers {
-    marker.tick <= @now < marker.tick + blanking_after(marker, chamber, @settings)
+spec fn is_blanked(markers: [Marker], chamber: Chamber, settings: Settings, now: Tick) -> Bool {
+  any marker in markers {
+    marker.tick <= now < marker.tick + blanking_after(marker, chamber, settings)
   }
+}
+
+spec fn Pacemaker.is_in_blanking_period(self, chamber: Chamber) -> Bool {
+  is_blanked(@markers, chamber, @settings, @now)
 }
 
 pub fn Pacemaker.new(settings: Settings) -> Pacemaker {

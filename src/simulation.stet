@@ -1,7 +1,9 @@
 // Runs a heart and a pacemaker together, a tick at a time.
 import ./firing_log { obeys_recovery }
 import ./heart { Chamber, ExtraBeat, Heart, Tick }
-import ./pacemaker { Marker, Pacemaker, obeys_upper_rate }
+import ./pacemaker {
+  Marker, Pacemaker, is_timed_by_events, obeys_blanking, obeys_lower_rate, obeys_upper_rate,
+}
 import ./settings { Settings }
 import ./tissue { Firing, Phase, Tissue, Wave }
 
@@ -17,6 +19,8 @@ pub data Entry { marker: Marker, wave: Wave, phase: Phase }
 pub fn Entry.is_echo(self) -> Bool { @marker.chamber == :atrium and @wave.has_reached_ventricle }
 
 pub data Recording { entries: List<Entry>, firings: List<Firing> }
+
+pub spec fn Recording.markers(self) -> [Marker] { @entries.map(entry => entry.marker) }
 
 // Tissue together with the things that make it beat by itself.
 type LivingHeart { tissue: Tissue, rhythm_starts: List<Tick> }
@@ -58,13 +62,17 @@ fn is_due(beat: ExtraBeat, now: Tick) -> Bool {
 // Runs for `ticks`, and shows the tissue to `watch` after each of them.
 pub fn record(heart: Heart, settings: Settings, ticks: Tick, watch: fn(Tick, Tissue)) -> Recording {
   require settings.conflict() is none
-  claim obeys_upper_rate(result.entries.map(entry => entry.marker), settings.upper_rate)
+  claim obeys_upper_rate(result.markers(), settings.upper_rate)
+  claim obeys_lower_rate(result.markers(), settings.lower_rate, ticks)
+  claim obeys_blanking(result.markers(), settings)
+  claim is_timed_by_events(result.markers(), settings, max(ticks - 1, 0))
   claim obeys_recovery(result.firings, heart.strands)
 
   var living = LivingHeart(heart), device = Pacemaker(settings)
   var entries = List<Entry>()
   for now in 0..ticks {
     invariant entries.map(entry => entry.marker) == device.markers and device.settings == settings
+    invariant device.now == max(now - 1, 0)
 
     if now > 0 and device.tick() is some(chamber) {
       lead = heart.lead(chamber)
