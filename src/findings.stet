@@ -2,7 +2,7 @@
 import ./capture { Miss, has_spread }
 import ./heart { Heart, Tick }
 import ./pacemaker { Marker }
-import ./runaway { Runaway }
+import ./runaway { Runaway, is_runaway }
 import ./simulation { Entry, Recording }
 
 pub type Meaning =
@@ -22,6 +22,9 @@ pub fn find(recording: Recording, heart: Heart) -> Findings {
   claim result.annotations.map(annotation => annotation.marker)
     == recording.entries.map(entry => entry.marker)
   claim every annotation in result.annotations { is_truthful(annotation, recording, heart) }
+  claim every found in result.runaways {
+    is_runaway(found, recording.entries, recording.settings.lower_rate)
+  }
 
   responses = capture.responses(recording.firings, heart)
   var annotations = List<Annotation>()
@@ -37,7 +40,10 @@ pub fn find(recording: Recording, heart: Heart) -> Findings {
     annotations.push(Annotation { marker: entry.marker, meaning })
   }
 
-  Findings { annotations, runaways: runaway.runaways(recording.entries) }
+  Findings {
+    annotations,
+    runaways: runaway.runaways(recording.entries, recording.settings.lower_rate),
+  }
 }
 
 // A pulse is called captured if its wave spread, and missed if it didn't. Nothing else is either.

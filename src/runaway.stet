@@ -1,6 +1,7 @@
 // Finds the loops that the device sustains: a ventricular pulse echoes up to the atrium, the device
 // takes the echo for a beat, and so it paces the ventricle again.
 import ./heart { Tick }
+import ./settings { Rate, interval_at }
 import ./simulation { Entry }
 
 // A loop is a runaway once it has gone around this many times.
@@ -12,11 +13,22 @@ pub data Lap { from: Tick, to: Tick }
 // Each lap starts with the pulse that the one before it ended with.
 pub data Runaway { laps: List<Lap> }
 
-// The device sensed the echo of the first pulse, and the next thing that it did was the second.
-pub spec fn is_lap(lap: Lap, entries: [Entry]) -> Bool {
+// The device sensed the echo of the first pulse, and the next thing that it did was the second,
+// which came sooner than the lower rate alone would have brought it.
+pub spec fn is_lap(lap: Lap, entries: [Entry], lower_rate: Int) -> Bool {
   any pulse in 0..entries.size {
-    any echo in 0..pulse { is_lap_at(lap, entries, echo, pulse) }
+    is_early(entries, pulse, lower_rate)
+      and any echo in 0..pulse { is_lap_at(lap, entries, echo, pulse) }
   }
+}
+
+spec fn is_early(entries: [Entry], pulse: Int, lower_rate: Int) -> Bool {
+  0 <= pulse < entries.size
+    and (entries[pulse].marker.tick * lower_rate < 60_000 or any beat in 0..pulse {
+      entries[beat].marker.chamber == :ventricle
+        and entries[beat].marker.kind is :paced | :sensed
+        and (entries[pulse].marker.tick - entries[beat].marker.tick) * lower_rate < 60_000
+    })
 }
 
 spec fn is_lap_at(lap: Lap, entries: [Entry], echo: Int, pulse: Int) -> Bool {
@@ -35,20 +47,22 @@ pub spec fn is_chain(laps: [Lap]) -> Bool {
   every index in 1..laps.size { laps[index].from == laps[index - 1].to }
 }
 
-pub fn runaways(entries: [Entry]) -> List<Runaway> {
-  claim every runaway in result {
-    runaway.laps.size >= 4
-      and is_chain(runaway.laps)
-      and every lap in runaway.laps { is_lap(lap, entries) }
-  }
+pub spec fn is_runaway(runaway: Runaway, entries: [Entry], lower_rate: Int) -> Bool {
+  runaway.laps.size >= 4
+    and is_chain(runaway.laps)
+    and every lap in runaway.laps { is_lap(lap, entries, lower_rate) }
+}
+
+pub fn runaways(entries: [Entry], lower_rate: Rate) -> List<Runaway> {
+  claim every runaway in result { is_runaway(runaway, entries, lower_rate) }
 
   // Over a long pathway, an echo can arrive after later beats, so several loops may be open at
   // once.
   var loops = List<Runaway>()
-  for lap in find_laps(entries) {
+  for lap in find_laps(entries, lower_rate) {
     invariant every open in loops { is_chain(open.laps) }
     invariant every open in loops {
-      every each_lap in open.laps { is_lap(each_lap, entries) }
+      every each_lap in open.laps { is_lap(each_lap, entries, lower_rate) }
     }
 
     if loops.find_last_where(open => open.laps.last()?.to == lap.from) is some(index) {
@@ -61,8 +75,8 @@ pub fn runaways(entries: [Entry]) -> List<Runaway> {
   loops.filter(open => open.laps.size >= min_laps)
 }
 
-fn find_laps(entries: [Entry]) -> List<Lap> {
-  claim every lap in result { is_lap(lap, entries) }
+fn find_laps(entries: [Entry], lower_rate: Rate) -> List<Lap> {
+  claim every lap in result { is_lap(lap, entries, lower_rate) }
 
   var laps = List<Lap>()
   for index, entry in entries {
@@ -71,10 +85,21 @@ fn find_laps(entries: [Entry]) -> List<Lap> {
     trigger = entries[at]
     if trigger.marker.chamber != :atrium or trigger.marker.kind != :sensed { continue }
     if trigger.wave.source != :pulse(:ventricle) { continue }
+    if not beats_lower_rate(entries, index, lower_rate) { continue }
     laps.push(Lap { from: trigger.wave.started, to: entry.marker.tick })
   }
 
   laps
+}
+
+// A pulse that the lower rate called for would have come at that tick without any echo.
+fn beats_lower_rate(entries: [Entry], pulse: Size, lower_rate: Rate) -> Bool {
+  claim if result { is_early(entries, pulse, lower_rate) }
+
+  previous = entries[..pulse].last_where(
+    entry => entry.marker.chamber == :ventricle and entry.marker.is_event()
+  )
+  entries[pulse].marker.tick - (previous?.marker.tick else 0) < interval_at(lower_rate)
 }
 
 pub fn Runaway.start(self) -> Tick { @laps[0].from }

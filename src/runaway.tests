@@ -9,26 +9,28 @@ fn recorded(heart: Heart, settings: Settings, ticks: Tick) -> Recording {
   simulation.record(heart, settings, ticks, (_, _) => {})
 }
 
+fn Recording.runaways(self) -> List<Runaway> { runaways(@entries, @settings.lower_rate) }
+
 test "an early beat's echo starts a runaway, which ends when the device stops" {
   recording = recorded(Sample.echo.heart(), Settings {}, 6700)
-  [runaway] = runaways(recording.entries) else panic("expected one runaway")
+  [runaway] = recording.runaways() else panic("expected one runaway")
   expect runaway.start() == 4659 and runaway.laps.size == 4
   expect 119.0 < runaway.rate() <= 120.0
   expect recording.firings.all(firing => firing.wave.started <= runaway.end())
 }
 
 test "three laps aren't yet a runaway" {
-  expect runaways(recorded(Sample.echo.heart(), Settings {}, 6600).entries).is_empty()
+  expect recorded(Sample.echo.heart(), Settings {}, 6600).runaways().is_empty()
 }
 
 test "a pvarp that outlasts the echo prevents the runaway" {
-  expect runaways(recorded(Sample.echo.heart(), Settings { pvarp: 400 }, 8000).entries).is_empty()
+  expect recorded(Sample.echo.heart(), Settings { pvarp: 400 }, 8000).runaways().is_empty()
 }
 
 test "following a fast atrium isn't a runaway" {
   recording = recorded(Sample.early_beat.heart("rhythm atrium:1 every=510"), Settings {}, 4000)
   expect recording.entries.count(entry => entry.marker.label() == "VP") >= 6
-  expect runaways(recording.entries).is_empty()
+  expect recording.runaways().is_empty()
 }
 
 test "the device isn't blamed for a wave that circles by itself, even one that it started" {
@@ -41,8 +43,16 @@ test "the device isn't blamed for a wave that circles by itself, even one that i
 
   // The pulses after the first can't get into the ring, because the circling wave is in their way.
   recording = recorded(Sample.early_beat.heart(ring), Settings {}, 6000)
-  expect find_laps(recording.entries).size >= min_laps
-  expect runaways(recording.entries).is_empty()
+  expect find_laps(recording.entries, 60).size >= min_laps
+  expect recording.runaways().is_empty()
+}
+
+test "nor is it blamed for pulses that its lower rate would have given at the same ticks" {
+  (lower_rate, count) = each((120, 0), (119, 1))
+  settings = Settings { lower_rate, av_delay: 100, atrial_output: 0 }
+  recording = recorded(Sample.echo.heart(), settings, 3500)
+  echoes = recording.entries.count(entry => entry.is_echo() and entry.marker.kind == :sensed)
+  expect echoes > min_laps and recording.runaways().size == count
 }
 
 // The entries of a log in which the echo of each lap's first pulse sets off its second.
@@ -68,6 +78,6 @@ fn log_of(laps: [(Tick, Tick)]) -> List<Entry> {
 test "loops that take turns, or follow one another, are found separately" {
   turns = log_of(List.filled_by(9, lap => (10 * lap, 10 * lap + 20)))
   later = log_of(List.filled_by(4, lap => (500 + 10 * lap, 510 + 10 * lap)))
-  expect runaways(turns + later).map(runaway => (runaway.start(), runaway.end()))
+  expect runaways(turns + later, 60).map(runaway => (runaway.start(), runaway.end()))
     == [(0, 100), (10, 90), (500, 540)]
 }

@@ -18,7 +18,7 @@ pub data Entry { marker: Marker, wave: Wave, phase: Phase }
 // An echo is a wave that comes back to the atrium from a ventricle.
 pub fn Entry.is_echo(self) -> Bool { @marker.chamber == :atrium and @wave.has_reached_ventricle }
 
-pub data Recording { entries: List<Entry>, firings: List<Firing> }
+pub data Recording { settings: Settings, entries: List<Entry>, firings: List<Firing> }
 
 pub spec fn Recording.markers(self) -> [Marker] { @entries.map(entry => entry.marker) }
 
@@ -62,6 +62,7 @@ fn is_due(beat: ExtraBeat, now: Tick) -> Bool {
 // Runs for `ticks`, and shows the tissue to `watch` after each of them.
 pub fn record(heart: Heart, settings: Settings, ticks: Tick, watch: fn(Tick, Tissue)) -> Recording {
   require settings.conflict() is none
+  claim result.settings == settings
   claim obeys_upper_rate(result.markers(), settings.upper_rate)
   claim obeys_lower_rate(result.markers(), settings.lower_rate, ticks)
   claim obeys_blanking(result.markers(), settings)
@@ -97,5 +98,5 @@ pub fn record(heart: Heart, settings: Settings, ticks: Tick, watch: fn(Tick, Tis
 
   for now in ticks..ticks + settling_ticks { _ = living.advance(heart, now) }
 
-  Recording { entries, firings: living.tissue.log.firings }
+  Recording { settings, entries, firings: living.tissue.log.firings }
 }
