@@ -1,5 +1,6 @@
 // These tests run the real main on a simulated machine.
 import server/scenarios { CommandResult, run_command, start_command, write_file }
+import ./printouts
 import ./samples { Sample }
 
 fn with_hearts(scene: fn()) {
@@ -26,6 +27,42 @@ test "a sweep varies the default timers, apart from one that's set" with scenari
     result = run_command("sweep healthy --seconds 1 --set av-delay=200")
     expect result.exit_code == 0 and result.stdout.contains(" av-delay=200 ")
     expect result.stdout.contains("\npvarp\n200    250  300  350  400  450\nok     ok ")
+  })
+}
+
+test "each cell of a sweep says what the strip command says of its settings" with scenarios {
+  set_time_limit(120s)
+
+  // The counts are of the cells and of the different things that they say, so that cells can't
+  // change places unnoticed.
+  (run, options, size, different) = each(
+    ("echo --seconds 7", "--vary pvarp=400,300,350", 3, 3),
+    (
+      "echo --seconds 7",
+      "--set pvarp=250 --vary upper-rate=120,50,100 --vary atrial-output=0,2500",
+      6,
+      4,
+    ),
+    (
+      "early_beat --seconds 3",
+      "--vary pavb=30,5 --vary ventricular-output=2500,0 --vary av-delay=180,1000,30",
+      12,
+      5,
+    ),
+  )
+  with_hearts(() => {
+    page = run_command("sweep {run} {options}").stdout
+    cells = printouts.table_cells(page)
+    expect Set.of(cells.map(cell => cell.settings)).size == size
+    expect Set.of(cells.map(cell => cell.text)).size == different
+    for cell in cells {
+      changes = cell.settings.map(((label, value)) => "--set {label}={value}")
+      strip = run_command("strip {run} {changes.join(" ")}")
+      expect cell.text == if strip.exit_code == 2 { "-" } else { printouts.cell_for(strip.stdout) }
+    }
+
+    clean = cells.count(cell => cell.text == "ok")
+    expect page.contains("Clean runs  {clean} of {cells.count(cell => cell.text != "-")},")
   })
 }
 

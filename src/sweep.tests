@@ -1,5 +1,8 @@
+import ./printouts
+import ./runaway { Lap, Runaway }
 import ./samples { Sample }
 import ./strip
+import ./trials { Trial }
 
 test "values are single, listed or stepped" {
   expect parse_values("250") == [250]
@@ -38,30 +41,53 @@ test "three axes give every combination, with the last changing fastest" {
     == "000 001 010 011 100 101 110 111"
 }
 
-// The number that follows these words in a summary, where "none" counts as 0.
-fn count_after(text: Str, words: Str) -> Int {
-  (_, some(rest)) = text.cut_text(words) else panic("the summary lacks {words}")
-  rest.words().first()?.to_int() else 0
-}
-
 test "a sweep's cell has the same counts as the strip for those settings" {
   heart = each(Sample.echo, Sample.early_beat).heart()
   (setting, value) = each((Setting.pvarp, 200), (Setting.pavb, 5), (Setting.atrial_output, 0))
   chosen = Settings {}.changed(setting, value) else panic("it's in range")
-  summary = strip.draw(heart, chosen, 7000)
-
-  var faults = List<Text>()
-  for (letter, words) in [
-    ("R", "Runaway pacing"),
-    ("E", "Echoes followed"),
-    ("I", "Ignored beats"),
-    ("M", "Missed captures"),
-  ] {
-    count = count_after(summary, words)
-    if count > 0 { faults.push("{letter}{count}") }
-  }
-
-  cell = if faults.is_empty() { "ok" } else { faults.join(" ") }
+  cell = printouts.cell_for(strip.draw(heart, chosen, 7000))
   table_text = draw(heart, Settings {}, [Axis { setting, values: [value] }], 7000)
   expect table_text.contains("\n{value}\n{cell}\n")
+}
+
+test "a cell adds up the laps of all the runaways that a strip lists" {
+  runaways = [4, 7].map(laps => Runaway {
+    laps: List.filled_by(laps, lap => Lap { from: lap, to: lap + 1 }),
+  })
+
+  found = Findings { annotations: [], runaways }
+  expect outcome(found).cell() == "R11" and printouts.cell_for(report.summary(found)) == "R11"
+}
+
+// Each is in range for every setting, and some of them make the rates or the AV delay conflict.
+type Value = Int where 1 <= it <= 900
+type Values = List<Value> where 1 <= it.size <= 3
+
+test "in any heart, each cell of a table agrees with the strip for its row and column" (
+  trial: Trial,
+  varied: [(Setting, Values); 3],
+) {
+  set_time_limit(120s)
+  var axes = List<Axis>(), size = 1
+  for (setting, values) in varied {
+    if axes.any(axis => axis.setting == setting) { continue }
+    axes.push(Axis { setting, values: values.map(value => Int(value)) })
+    size *= values.size
+  }
+
+  cells = printouts.table_cells(draw(trial.heart(), trial.settings(), axes, 500))
+  expect cells.size == size
+  for cell in cells {
+    var chosen = Settings {}
+    for (label, value) in cell.settings {
+      setting = Setting.from_label(label) else panic("{label} isn't a setting")
+      chosen = chosen.changed(setting, value) else panic("{label} is out of range")
+    }
+
+    if chosen.conflict() is none {
+      expect cell.text == printouts.cell_for(strip.draw(trial.heart(), chosen, 500))
+    } else {
+      expect cell.text == "-"
+    }
+  }
 }
