@@ -22,7 +22,8 @@
 - The atrium is also refractory from its own event until the ventricle's. A signal in a refractory period resets no timer either.
 - The device is switched on at 0 s with no blanking or refractory period running, and its first ventricular pulse is due one lower-rate interval later. A `rhythm` first fires after one wait.
 - Within a tick, a pulse comes first, then a ventricular signal, and then an atrial one.
-- A cell can only fire its neighbors in the 75 ms after its own firing, however long it stays excited.
+- A cell only drives its neighbors toward firing for 75 ms after its own firing, however long it stays excited.
+- A cell that's still tired when its recovery time is up is drawn as recovering, and a miss there is put down to its not having recovered.
 - A pulse lasts one tick. A lead senses only the firing of the cell under it.
 - A pulse that fires its cell just ahead of the heart's own wave (a fusion beat) is captured if its own wave still covers 5 cells, and is otherwise a missed capture. If both charge the cell together, either may get the credit, even a pulse that's too weak to capture alone.
 - Neither a blocked echo nor the response to the lead's own pulse counts as an ignored beat.

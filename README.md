@@ -72,16 +72,22 @@ A sweep runs the heart afresh for each combination of values. `R8 E10` means 8 l
 A cell is `NAME:first`, `NAME:last` or `NAME:3`, counting from 1, in a strand that's described above it. `#` starts a comment. Crosstalk, far-field sensing and mode switching aren't modeled.
 
 ## What's proved
-For any settings that it accepts, and any signals:
-- **The device never paces faster than its upper rate.** In its log, every pulse comes at least a minute divided by that rate after each earlier pulse or sensed beat in the same chamber. The strip's markers come from that log.
-- **A signal during a blanking period changes no timer,** and a signal is marked as blanked exactly when it falls in one.
-- **The ventricle is never left waiting:** it's paced or sensed within the lower rate's interval, rounded up to a whole tick.
-- **No cell fires twice within its strand's `recovery`,** in any heart.
+These hold for any heart and any settings that are accepted, in the recorded run that the strip and the sweep both use. The strip's markers come from that run's log.
+- **The device never paces faster than its upper rate.** Every pulse comes at least a minute divided by that rate after each earlier pulse or sensed beat in the same chamber.
+- **A signal during a blanking period changes no timer.** A signal is marked as blanked exactly when it falls in one. Every pulse, every wait and every other marker is what the timers give when only pulses and sensed beats start them. That those timers keep the right AV delay and refractory periods is only tested.
+- **The ventricle is never left waiting.** From the start of the run to its end, it's paced or sensed within the lower rate's interval, rounded up to a whole tick. The pulse may not capture.
+- **No cell fires twice within its strand's `recovery`,** whatever stimulates it or is joined to it. That a cell passes on just one wave for each firing, and none in between, is only tested.
 - **A pulse is called captured if its wave fired a cell of the lead's strand 5 or more cells away, and is otherwise called missed.** Working out which wave fired a cell is only tested.
-- **Every runaway that's found is 4 or more laps, end to end.** In each, the device sensed one ventricular pulse's wave in the atrium, and its next action was the next such pulse. That every runaway is found is only tested.
+- **Every runaway that's found is 4 or more laps, end to end.** In each, the device sensed one ventricular pulse's wave in the atrium, and its next action was the next such pulse, sooner than the lower rate called for. This too rests on which wave fired a cell. That every runaway is found is only tested.
+
+The proofs stop at the log and the findings, so they don't cover the totals or the printed text. Nor do they rule out a panic: indexes and sums are checked as the program runs.
 
 ## What's only tested
-- The tissue: that it stays stable, that a wave's speed is within 15% of `delay`, and that a second wave passes at 130% of `recovery`, in a uniform strand with a `recovery` of up to 600.
+- The tissue: that it stays stable, that a wave's speed is within 15% of `delay`, and that a second wave passes at 130% of `recovery`, in a uniform strand with a `recovery` of up to 600. A very fast strand can fail to drive a very slow one across a two-way join.
+- That a cell that hasn't recovered passes nothing across a join, even while it's still excited.
+- That an `extra` fires its cell if it has recovered, and otherwise changes nothing, on generated hearts.
+- Which wave fired a cell, with pulses of every strength. On generated hearts, each firing is traced back to its stimulus, and runs with and without a pulse are compared. In one strand, a pulse is raced against a beat. Where both charge a cell together, the credit is only checked at 2500 mV and for very weak pulses.
 - The AV delay and the refractory periods, against a separate model of the timers.
 - That the tissue gets just the pulses in the log, and that the device hears every firing under a lead.
-- Ignored beats, echoes, the reason for a miss, reading descriptions, the drawing, and that a sweep agrees with the strip.
+- That each cell of a sweep agrees with the strip for its settings, in tables of up to three axes.
+- Ignored beats, echoes, the reason for a miss, reading descriptions, and the drawing.
