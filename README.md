@@ -48,7 +48,7 @@ A sweep runs the heart afresh for each combination of values. `R8 E10` means 8 l
     120       R8 E10  R8 E10  R8 E10  E1   ok   ok
     160       R8 E10  R8 E10  R8 E10  E1   ok   ok
     200       R8 E9   R8 E9   R8 E9   E1   ok   ok
-    240       R7 E9   R7 E9   R7 E9   E1   ok   ok
+    240       R7 E9   R7 E9   R7 E9   ok   ok   ok
 
 ## Describing a heart
     atrium    atrium    cells=20 delay=4  recovery=220
