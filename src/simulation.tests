@@ -119,3 +119,26 @@ test "the watcher sees each tick once" {
   _ = record(Sample.healthy.heart(), Settings {}, 3, (now, _) => seen.push(now))
   expect seen == [0, 1, 2]
 }
+
+const forked = """
+  atrium a cells=12 delay=2 recovery=220
+  pathway left cells=6 delay=12 recovery=300
+  pathway right cells=6 delay=13 recovery=300
+  ventricle v cells=12 delay=3 recovery=300
+  join a:last left:first
+  join a:last right:first
+  join left:last v:first
+  join right:last v:first
+  extra a:first at=0
+  lead v:6
+  """
+
+test "a quick atrium drives the slow pathways that are joined to it" {
+  heart = description.parse("{forked}\nlead a:first")
+  expect recorded(heart, Settings {}, 400).labels() == "AS VS"
+}
+
+test "a lead hears a beat at a cell that slow pathways are joined to" {
+  heart = description.parse("{forked}\nlead a:last")
+  expect recorded(heart, Settings {}, 100).labels() == "AS"
+}
