@@ -5,25 +5,10 @@ import ./heart { Chamber, Delay, ExtraBeat, Heart, Site, Strand, Tick }
 import ./settings { Settings }
 import ./simulation { Recording }
 import ./tissue { Firing, Millivolts, Wave }
-import ./trials { Trial, trial_ticks }
+import ./trials { Trial, feeders, trial_ticks }
 
 fn recorded(heart: Heart, settings: Settings, ticks: Tick) -> Recording {
   simulation.record(heart, settings, ticks, (_, _) => {})
-}
-
-// The cells whose current reaches this one directly.
-fn feeders(site: Site, heart: Heart) -> List<Site> {
-  var found = List<Site>()
-  for cell in [site.cell - 1, site.cell + 1] {
-    if 0 <= cell < heart.strands[site.strand].cells { found.push(Site { ..site, cell }) }
-  }
-
-  for join in heart.joins {
-    if join.to == site { found.push(join.from) }
-    if join.from == site and not join.is_one_way { found.push(join.to) }
-  }
-
-  found
 }
 
 // The cells that could have charged this one. A fast strand charges several cells at once, and one

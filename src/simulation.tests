@@ -1,6 +1,6 @@
 import ./description
 import ./samples { Sample }
-import ./trials { Trial, trial_ticks }
+import ./trials { Place, Trial, all_sites, downstream, trial_ticks }
 
 fn recorded(heart: Heart, settings: Settings, ticks: Tick) -> Recording {
   record(heart, settings, ticks, (_, _) => {})
@@ -141,4 +141,15 @@ test "a quick atrium drives the slow pathways that are joined to it" {
 test "a lead hears a beat at a cell that slow pathways are joined to" {
   heart = description.parse("{forked}\nlead a:last")
   expect recorded(heart, Settings {}, 100).labels() == "AS"
+}
+
+test "in any rested heart, a beat fires every cell that it has a way to, and no other" (
+  trial: Trial,
+  start: Place,
+) {
+  beat = ExtraBeat { site: start.site(), at: 0 }
+  heart = Heart { ..trial.heart(), rhythms: [], extra_beats: [beat] }
+  off = Settings { atrial_output: 0, ventricular_output: 0 }
+  fired = recorded(heart, off, 200).firings.map(firing => firing.site)
+  expect Set.of(fired) == Set.of(downstream(beat.site, heart, all_sites(heart)))
 }

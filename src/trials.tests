@@ -6,9 +6,9 @@ import ./tissue { Millivolts }
 type Cell = Int where 0 <= it < 10
 type Period = Int where 0 <= it <= 400
 type StrandIndex = Int where 0 <= it < 3
-type Place { strand: StrandIndex, cell: Cell }
+pub type Place { strand: StrandIndex, cell: Cell }
 
-fn Place.site(self) -> Site { Site { strand: @strand, cell: @cell } }
+pub fn Place.site(self) -> Site { Site { strand: @strand, cell: @cell } }
 
 // An atrium, a pathway and a ventricle, tangled together in any way, under a fast pacemaker.
 pub type Trial {
@@ -64,4 +64,42 @@ pub fn Trial.settings(self) -> Settings {
     atrial_output: @outputs.0,
     ventricular_output: @outputs.1,
   }
+}
+
+// The cells whose current reaches this one directly.
+pub fn feeders(site: Site, heart: Heart) -> List<Site> {
+  var found = List<Site>()
+  for cell in [site.cell - 1, site.cell + 1] {
+    if 0 <= cell < heart.strands[site.strand].cells { found.push(Site { ..site, cell }) }
+  }
+
+  for join in heart.joins {
+    if join.to == site { found.push(join.from) }
+    if join.from == site and not join.is_one_way { found.push(join.to) }
+  }
+
+  found
+}
+
+// The cells that a wave could get to from `start`, if it can only enter the `open` ones.
+pub fn downstream(start: Site, heart: Heart, open: [Site]) -> List<Site> {
+  var found = open.filter(site => site == start), next = 0
+  while next < found.size {
+    near = found[next]
+    next += 1
+    for site in open {
+      if feeders(site, heart).has(near) { found.push_unique(site) }
+    }
+  }
+
+  found
+}
+
+pub fn all_sites(heart: Heart) -> List<Site> {
+  var sites = List<Site>()
+  for index, strand in heart.strands {
+    sites.append(List.filled_by(strand.cells, cell => Site { strand: index, cell }))
+  }
+
+  sites
 }
