@@ -22,6 +22,7 @@
 - The atrium is also refractory from its own event until the ventricle's. A signal in a refractory period resets no timer either.
 - The device is switched on at 0 s with no blanking or refractory period running, and its first ventricular pulse is due one lower-rate interval later. A `rhythm` first fires after one wait.
 - Within a tick, a pulse comes first, then a ventricular signal, and then an atrial one.
+- A join can raise a cell's voltage but never drains it, so branches don't weaken a wave.
 - A cell only drives its neighbors toward firing for 75 ms after its own firing, however long it stays excited.
 - A cell that's still tired when its recovery time is up is drawn as recovering, and a miss there is put down to its not having recovered.
 - A pulse lasts one tick. A lead senses only the firing of the cell under it.

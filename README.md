@@ -17,23 +17,23 @@ It exits with 0 whatever it finds, with 2 for bad input, and with 3 if its outpu
 Each column is 40 ms. Here an early ventricular beat (`VS`) echoes up the node. The device takes the echo for an atrial beat (`AS^`) and paces the ventricle (`VP`), which echoes again.
 
               |3 s --------------------|4 s --------------------|5 s --------------------
-                             ⡞⠓⢦                  ⢀⡟⠲⡄         ⢸⠓⢦          ⡟⠲⡄         ⢸
-    A lead    ⠤⠤⠤⠤⠤⠤⠤⠤⠤⠤⠤⠤⠤⠤⠤⠇ ⢸⣀⣀⣀⡤⠤⠤⠤⠤⠤⠤⠤⠤⠤⠤⠤⠤⠤⠤⠼  ⣇⣀⣀⣠⠤⠤⠤⠤⠤⠤⠏ ⢸⣀⣀⣀⡤⠤⠤⠤⠤⠤⠼⠁ ⣇⣀⣀⣠⠤⠤⠤⠤⠤⠤⠞
-    A marker                 AS                   AS^          AS^          AS^         AS^
-    atrium                  o===...                ^==...      ^===...      ^==...
-                             o===...              ^==...       ^==...      ^==....      ^
+                             ⡞⠓⢦                  ⢰⠛⠲⡄         ⡞⠓⢦         ⢠⠟⠲⡄         ⡼
+    A lead    ⠤⠤⠤⠤⠤⠤⠤⠤⠤⠤⠤⠤⠤⠤⠤⠇ ⢸⣀⣀⣀⡤⠤⠤⠤⠤⠤⠤⠤⠤⠤⠤⠤⠤⠤⠤⠼  ⣇⣀⣀⣠⠤⠤⠤⠤⠤⠤⠇ ⢸⣀⣀⣀⡤⠤⠤⠤⠤⠤⠼  ⣇⣀⣀⣠⠤⠤⠤⠤⠤⠤⠇
+    A marker                 AS                   AS^          AS^         AS^          AS^
+    atrium                  o===...                ^==...      ^===...      ^==...      ^
+                             o===...              ^==...      ^===...      ^==...      ^=
                               o===...            ^===...      ^==...      ^===...      ^=
-    node      ..               o==.....          ^===....     ^==.....    ^===.....    ^=
-              .....              o===.....    ^===.....    ^===....    ^===.....    ^===.
-              ==....               ^===....^====....    ^====....    ^===....    ^====...
-    ventricle =....               *===.... o==.....     *===....     *==.....    *===....
+    node      ..               o===....          ^===....    ^===.....    ^===....    ^==
+              .....              o===.....    ^===.....    ^==.....    ^===.....    ^===.
+              ==....               ^===....^===.....    ^====....    ^===....    ^====...
+    ventricle =....               *===.... o==.....     *===....    *===....     *===....
               =....               *===....o==.....     *===....     *===....    *===....
               =....               *===...o===....      *===....     *===....    *===....
-    V marker                     VP      VS            VP           VP          VP
-              ⡄                  ⢸⠟⠒⠦⡄   ⢰⠓⠲⡄          ⡿⠙⠒⢦         ⡏⠓⠲⡄        ⢸⠙⠒⢦
-    V lead    ⣇⣀⣀⣀⣠⠤⠤⠤⠤⠤⠤⠤⠤⠤⠤⠤⠤⠤⠤⠼   ⣇⣀⣀⣀⡼  ⢹⣀⣀⣀⣠⠤⠤⠤⠤⠤⠤⠇  ⢸⣀⣀⣀⣀⡤⠤⠤⠤⠤⠇  ⣇⣀⣀⣀⣠⠤⠤⠤⠤⠼  ⢸⣀⣀⣀⣀⡤
+    V marker                     VP      VS            VP          VP           VP
+              ⡄                  ⢸⠟⠒⠦⡄   ⢰⠓⠲⡄          ⡿⠓⠲⢤        ⢸⠟⠒⢦⡀        ⡿⠓⠲⢤
+    V lead    ⣇⣀⣀⣀⣠⠤⠤⠤⠤⠤⠤⠤⠤⠤⠤⠤⠤⠤⠤⠼   ⣇⣀⣀⣀⡼  ⢹⣀⣀⣀⣠⠤⠤⠤⠤⠤⠤⠇  ⢸⣀⣀⣀⣀⡤⠤⠤⠤⠼   ⣇⣀⣀⣀⣠⠤⠤⠤⠤⠇  ⢸⣀⣀⣀⣀⡤
     RUNAWAY                                            >>>>>>>>>>>>>>>>>>>>>>>>>>>>>>>>>>
-      4.479 s  AS^  echo from the ventricle, taken for an atrial beat
+      4.476 s  AS^  echo from the ventricle, taken for an atrial beat
 
     A atrium, V ventricle: P paced, S sensed, R in a refractory period, b in a blanking period
     ! missed capture   ? ignored beat   ^ echo from the ventricle
@@ -83,7 +83,8 @@ These hold for any heart and any settings that are accepted, in the recorded run
 The proofs stop at the log and the findings, so they don't cover the totals or the printed text. Nor do they rule out a panic: indexes and sums are checked as the program runs.
 
 ## What's only tested
-- The tissue: that it stays stable, that a wave's speed is within 15% of `delay`, and that a second wave passes at 130% of `recovery`, in a uniform strand with a `recovery` of up to 600. A very fast strand can fail to drive a very slow one across a two-way join.
+- The tissue: that it stays stable, that a wave's speed is within 15% of `delay`, and that a second wave passes at 130% of `recovery`, in a uniform strand with a `recovery` of up to 600.
+- That one beat in a rested heart fires every cell that it has a way to, on generated hearts.
 - That a cell that hasn't recovered passes nothing across a join, even while it's still excited.
 - That an `extra` fires its cell if it has recovered, and otherwise changes nothing, on generated hearts.
 - Which wave fired a cell, with pulses of every strength. On generated hearts, each firing is traced back to its stimulus, and runs with and without a pulse are compared. In one strand, a pulse is raced against a beat. Where both charge a cell together, the credit is only checked at 2500 mV and for very weak pulses.

@@ -45,5 +45,5 @@ test "a pulse that's met by waves on both sides hasn't spread" {
 }
 
 test "a pulse that only just beats the heart's own wave to the lead hasn't spread" {
-  expect misses(Sample.healthy.heart(), Settings { av_delay: 160 }, 1100) == [some(:no_spread)]
+  expect misses(Sample.healthy.heart(), Settings { av_delay: 154 }, 1100) == [some(:no_spread)]
 }

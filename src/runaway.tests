@@ -14,7 +14,7 @@ fn Recording.runaways(self) -> List<Runaway> { runaways(@entries, @settings.lowe
 test "an early beat's echo starts a runaway, which ends when the device stops" {
   recording = recorded(Sample.echo.heart(), Settings {}, 6700)
   [runaway] = recording.runaways() else panic("expected one runaway")
-  expect runaway.start() == 4659 and runaway.laps.size == 4
+  expect runaway.start() == 4656 and runaway.laps.size == 4
   expect 119.0 < runaway.rate() <= 120.0
   expect recording.firings.all(firing => firing.wave.started <= runaway.end())
 }

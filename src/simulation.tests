@@ -71,7 +71,7 @@ test "nor does one at a join, where it could send up an echo of a beat that neve
     == recorded(description.parse(joined), Settings {}, 1600)
 }
 
-test "an extra beat fires a cell that many joins are draining" {
+test "an extra beat fires a cell that has many joins" {
   joins = List.filled_by(each(3, 6, 12), cell => "join ventricle:16 slow:{cell + 1}\n").join("")
   heart = Sample.early_beat.heart(
     "pathway slow cells=12 delay=15 recovery=200\n{joins}extra ventricle:16 at=100"

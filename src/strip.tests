@@ -23,7 +23,7 @@ test "a runaway is underlined across panels, and the echo that began it has a no
   strip = draw(Sample.echo.heart(), Settings {}, 6700)
   expect strip.contains("RUNAWAY   {" ".repeat(41)}{">".repeat(34)}\n")
   expect strip.contains("RUNAWAY   {">".repeat(17)}\n")
-  expect strip.count("taken for an atrial beat") == 1 and strip.contains("  4.479 s  AS^  echo")
+  expect strip.count("taken for an atrial beat") == 1 and strip.contains("  4.476 s  AS^  echo")
   expect strip.contains("Echoes followed  5 of 5\n")
 }
 

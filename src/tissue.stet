@@ -65,8 +65,9 @@ type Cell {
   wave: Wave? = none,  // the wave that fired this cell, or that is now charging it
 }
 
-// A neighbor that a cell feels. Through a one-way join, it can raise the cell but not drain it.
-type Inlet { from: Size, is_one_way: Bool = false }
+// A neighbor that a cell feels. Through a join, it can raise the cell but not drain it, since a
+// slow neighbor would hold a quick cell below its firing voltage.
+type Inlet { from: Size, is_join: Bool = false }
 
 pub type Tissue {
   pub readonly log: FiringLog,
@@ -133,8 +134,8 @@ pub fn Tissue.new(strands: [Strand], joins: [Join]) -> Tissue {
   for join in joins {
     from = strand_starts[join.from.strand] + join.from.cell
     to = strand_starts[join.to.strand] + join.to.cell
-    cells[to].inlets.push(Inlet { from, is_one_way: join.is_one_way })
-    if not join.is_one_way { cells[from].inlets.push(Inlet { from: to }) }
+    cells[to].inlets.push(Inlet { from, is_join: true })
+    if not join.is_one_way { cells[from].inlets.push(Inlet { from: to, is_join: true }) }
   }
 
   steps_per_tick = stable_steps_per_tick(cells)
@@ -232,7 +233,7 @@ fn Cell.inflow(self, voltage_of: fn(Size) -> F64) -> F64 {
   var inflow = 0.0
   for inlet in @inlets {
     difference = voltage_of(inlet.from) - @voltage
-    if not inlet.is_one_way or difference > 0.0 { inflow += difference }
+    if not inlet.is_join or difference > 0.0 { inflow += difference }
   }
 
   inflow

@@ -4,7 +4,7 @@ set -eu
 hearts=$(dirname "$0")/../hearts
 
 "$PROGRAM" strip "$hearts/echo.heart" --seconds 3600 > out
-grep -qF 'Runaway pacing   7162 laps at 120/min, from 4.659 s to 3599.982 s' out
+grep -qF 'Runaway pacing   7176 laps at 120/min, from 4.656 s to 3599.831 s' out
 
 sed 's/cells=20/cells=2000/' "$hearts/healthy.heart" > large.heart
 "$PROGRAM" strip large.heart > out

@@ -20,7 +20,7 @@ expect_text() {
 }
 
 expect_exit 0 "$PROGRAM" strip "$hearts/echo.heart"
-expect_text out 'Runaway pacing   8 laps at 120/min, from 4.659 s to 8.674 s'
+expect_text out 'Runaway pacing   8 laps at 120/min, from 4.656 s to 8.663 s'
 
 expect_exit 2 "$PROGRAM" strip missing
 expect_text err 'no such file or folder'
