@@ -82,3 +82,13 @@ test "a heart with no way back from its ventricle has no echoes" (trial: Trial) 
   findings = findings_of(heart, trial.settings(), trial_ticks)
   expect findings.totals().echoes == 0 and findings.runaways.is_empty()
 }
+
+test "a pulse's echo is counted when the ventricle's lead is right at a quick pathway" {
+  bypass = """
+    pathway bypass cells=160 delay=2 recovery=300
+    join ventricle:16 bypass:first one-way
+    join bypass:last atrium:last one-way
+    """
+  findings = findings_of(Sample.early_beat.heart(bypass), Settings {}, 1500)
+  expect findings.between(1000, 1500) == "VP captured, Vb evoked, AS followed_echo"
+}
