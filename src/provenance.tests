@@ -1,11 +1,11 @@
 // The proof about capture takes on trust which wave fired each cell. These tests check that against
 // what the tissue did, with pulses of every strength.
 import ./findings
-import ./heart { Chamber, Delay, ExtraBeat, Heart, Site, Strand, Tick }
+import ./heart { Chamber, Delay, ExtraBeat, Heart, Join, Site, Strand, Tick }
 import ./settings { Settings }
 import ./simulation { Recording }
 import ./tissue { Firing, Millivolts, Wave }
-import ./trials { Trial, feeders, trial_ticks }
+import ./trials { Place, Trial, all_sites, downstream, feeders, trial_ticks }
 
 fn recorded(heart: Heart, settings: Settings, ticks: Tick) -> Recording {
   simulation.record(heart, settings, ticks, (_, _) => {})
@@ -57,6 +57,22 @@ test "in any heart, each firing can be traced back to its wave's stimulus" (tria
     }
 
     expect within_reach(firing.site, heart, recent).any(site => carriers.has(site))
+  }
+}
+
+test "in any heart, a wave that could only come through a ventricle is marked as an echo" (
+  trial: Trial,
+  exit: Place,
+) {
+  // A wave that leaves from the very cell that's paced has the least time to be marked.
+  var heart = trial.heart()
+  heart.joins.push(Join { from: heart.ventricular_lead, to: exit.site(), is_one_way: true })
+  recording = recorded(heart, trial.settings(), trial_ticks)
+  outside = all_sites(heart).filter(site => heart.strands[site.strand].chamber != :ventricle)
+  unmarked = recording.firings.filter(firing => not firing.wave.has_reached_ventricle)
+  for wave, firings in unmarked.group_by(firing => firing.wave) {
+    direct = origins(wave, heart, recording).flat_map(start => downstream(start, heart, outside))
+    expect firings.all(firing => direct.has(firing.site))
   }
 }
 
