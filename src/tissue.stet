@@ -243,28 +243,29 @@ fn Cell.inflow(self, voltage_of: fn(Size) -> F64) -> F64 {
 fn Tissue.follow_waves(edit self) {
   for index in 0..@cells.size {
     if @cells[index].stage == :ready and @cells[index].voltage > charging_voltage {
-      wave = @cells[@charger_of(index)].wave
-      @cells[index].wave = wave
+      @cells[index].wave = @charging_wave(index)
     }
   }
 }
 
 // Current runs downhill, so this climbs from a cell until it reaches one that has fired, or a peak.
-fn Tissue.charger_of(self, index: Size) -> Size {
-  var at = index
+// A quick cell can fire before the one that charges it, so any ventricular cell on the way counts.
+fn Tissue.charging_wave(self, index: Size) -> Wave? {
+  var at = index, is_through_ventricle = @cells[index].is_ventricular
   while @cells[at].stage == :ready {
     highest = @cells[at].inlets.max_by(inlet => @cells[inlet.from].drive()) else break
     if @cells[highest.from].drive() <= @cells[at].voltage { break }
     at = highest.from
+    if @cells[at].is_ventricular { is_through_ventricle = true }
   }
 
-  at
+  var wave = try @cells[at].wave
+  if is_through_ventricle { wave.has_reached_ventricle = true }
+  wave
 }
 
 fn Cell.fire(edit self, now: Tick) -> Firing {
-  var wave = @wave else panic("only a wave or a stimulus can charge a cell")
-  if @is_ventricular { wave.has_reached_ventricle = true }
-  @wave = wave
+  wave = @wave else panic("only a wave or a stimulus can charge a cell")
   @stage = :passing
   @passes_until = now + passing_ticks
   Firing { tick: now, site: @site, wave }
