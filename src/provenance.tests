@@ -1,5 +1,6 @@
 // The proof about capture takes on trust which wave fired each cell. These tests check that against
 // what the tissue did, with pulses of every strength.
+import ./description
 import ./findings
 import ./heart { Chamber, Delay, ExtraBeat, Heart, Join, Site, Strand, Tick }
 import ./settings { Settings }
@@ -201,4 +202,20 @@ test "an ordinary pulse captures exactly if it lands before a passing wave fires
   pulse = findings.find(race.run(), race.heart()).annotations
     .first_where(annotation => annotation.marker.label() == "VP")
   expect (pulse?.meaning == :captured) == (reaches_lead >= pulse_tick)
+}
+
+test "a pulse keeps its wave through a cell that recovers just after it" {
+  heart = description.parse("""
+    atrium a cells=6 delay=4 recovery=150
+    pathway p cells=1 delay=2 recovery=300
+    ventricle v cells=12 delay=2 recovery=299
+    join v:6 p:1 one-way
+    join p:1 a:1 one-way
+    extra v:6 at=201
+    lead a:1
+    lead v:6
+    """)
+  deaf = Settings { lower_rate: 120, av_delay: 499, pavb: 500, atrial_output: 0 }
+  echoes = recorded(heart, deaf, 501).firings.filter(firing => firing.site == heart.atrial_lead)
+  expect echoes.map(firing => firing.wave.source) == [:extra_beat, :pulse(:ventricle)]
 }
