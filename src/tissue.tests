@@ -162,3 +162,13 @@ test "nor does it send a wave back to the strand that fired it" {
   joins = [Join { from: site(0, 3), to: site(1, 0) }]
   expect firings_after(strands, joins, [Kick { at: 0, site: site(0, 0) }], 900).size == 8
 }
+
+test "however two recoveries line up with a second stimulus, each firing has the latest wave" {
+  strands = [strand(5, each(2, 3), 152), strand(each(1, 3), each(2, 3), each(150..=155))]
+  kicked = site(0, each(0, 2))
+  joins = [Join { from: kicked, to: site(1, 0), is_one_way: each(false, true) }]
+  again = Kick { at: each(151..=155), site: kicked, strength: each(2500, max_millivolts) }
+  for firing in firings_after(strands, joins, [Kick { at: 0, site: kicked }, again], 200) {
+    expect firing.wave.started == if firing.tick < again.at { 0 } else { again.at }
+  }
+}
