@@ -62,7 +62,7 @@ type Cell {
   spike: F64 = 0.0,          // a stimulus of the last tick that the cell wasn't ready for
   stage: Stage = :ready,
   passes_until: Tick = 0,
-  wave: Wave? = none,  // the wave that fired this cell, or that is now charging it
+  wave: Wave? = none,  // the wave that this cell is passing, or that last charged it
 }
 
 // A neighbor that a cell feels. Through a join, it can raise the cell but not drain it, since a
@@ -239,10 +239,11 @@ fn Cell.inflow(self, voltage_of: fn(Size) -> F64) -> F64 {
   inflow
 }
 
-// Gives each cell that's being charged the wave that's charging it.
+// Gives each cell that's being charged the wave that's charging it. That includes one that hasn't
+// recovered, since by the end of its first ready tick it may have risen above its charger.
 fn Tissue.follow_waves(edit self) {
   for index in 0..@cells.size {
-    if @cells[index].stage == :ready and @cells[index].voltage > charging_voltage {
+    if @cells[index].stage != :passing and @cells[index].voltage > charging_voltage {
       @cells[index].wave = @charging_wave(index)
     }
   }
@@ -252,9 +253,9 @@ fn Tissue.follow_waves(edit self) {
 // A quick cell can fire before the one that charges it, so any ventricular cell on the way counts.
 fn Tissue.charging_wave(self, index: Size) -> Wave? {
   var at = index, is_through_ventricle = @cells[index].is_ventricular
-  while @cells[at].stage == :ready {
+  while @cells[at].stage != :passing {
     highest = @cells[at].inlets.max_by(inlet => @cells[inlet.from].drive()) else break
-    if @cells[highest.from].drive() <= @cells[at].voltage { break }
+    if @cells[highest.from].drive() <= max(@cells[at].drive(), charging_voltage) { break }
     at = highest.from
     if @cells[at].is_ventricular { is_through_ventricle = true }
   }
