@@ -1,3 +1,4 @@
+import ./description
 import ./samples { Sample }
 import ./settings { Settings }
 import ./simulation
@@ -46,4 +47,21 @@ test "a pulse that's met by waves on both sides hasn't spread" {
 
 test "a pulse that only just beats the heart's own wave to the lead hasn't spread" {
   expect misses(Sample.healthy.heart(), Settings { av_delay: 154 }, 1100) == [some(:no_spread)]
+}
+
+test "a pulse that's met on both sides in a ring hasn't spread, wherever the ring is joined" {
+  (lead, left, right) = each((15, 12, 18), (1, 28, 4))
+  heart = description.parse("""
+    atrium a cells=6 delay=4 recovery=200
+    ventricle v cells=30 delay=4 recovery=300
+    join v:first v:last
+    extra v:{left} at=501
+    extra v:{right} at=501
+    lead a:first
+    lead v:{lead}
+    """)
+  settings = Settings { lower_rate: 120 }
+  firings = simulation.record(heart, settings, 501, (_, _) => {}).firings
+  expect firings.count(firing => firing.wave.source == :pulse(:ventricle)) == 3
+  expect misses(heart, settings, 501) == [some(:no_spread)]
 }
