@@ -9,14 +9,29 @@ pub table Miss  | reason: Str {
   no_spread     | "its wave died out or met another before it could spread"
 }
 
-// The wave of the pulse at `tick` fired a cell of the lead's strand, 5 or more cells from the lead.
+// The wave of the pulse at `tick` fired 5 cells in a row of the lead's strand, apart from the
+// lead's.
 pub spec fn has_spread(firings: [Firing], heart: Heart, chamber: Chamber, tick: Tick) -> Bool {
   lead = if chamber == :atrium { heart.atrial_lead } else { heart.ventricular_lead }
+  any first in firings {
+    every cell in first.site.cell..first.site.cell + 5 {
+      cell != lead.cell and has_fired(firings, chamber, tick, lead.strand, cell)
+    }
+  }
+}
+
+spec fn has_fired(
+  firings: [Firing],
+  chamber: Chamber,
+  tick: Tick,
+  strand: Size,
+  cell: Int,
+) -> Bool {
   any firing in firings {
     firing.wave.source == :pulse(chamber)
       and firing.wave.started == tick
-      and firing.site.strand == lead.strand
-      and (firing.site.cell >= lead.cell + 5 or firing.site.cell <= lead.cell - 5)
+      and firing.site.strand == strand
+      and firing.site.cell == cell
   }
 }
 
