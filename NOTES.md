@@ -2,7 +2,7 @@
 
 ## Open questions
 - **What is an "ignored beat"?** It could be a beat of the heart that the device ignores, or a pulse that the heart ignores. Both are reported: the first as *ignored beats*, and the second as *missed captures*.
-- **How far does a wave have to go to have "spread"?** Here it has to fire a cell of the lead's strand that's at least 5 cells from the lead. A strong pulse can force a tired cell and the next one to fire without starting a wave.
+- **How far does a wave have to go to have "spread"?** Here it has to fire 5 cells in a row of the lead's strand, apart from the lead's own. A strong pulse can force a tired cell and the next one to fire without starting a wave. Cells of other strands don't count, and a row doesn't run on through a join.
 - **When has a cell "had time to recover"?** Here it's when its strand's whole `recovery` has passed since it fired, though the equations alone would let some waves through sooner. Until then nothing can fire it, not even a pulse.
 - **When is pacing a "runaway"?** Here it's 4 or more ventricular pulses in a row, each set off by the echo of an earlier one. A pulse that the lower rate would have given at the same tick doesn't count.
 

@@ -77,7 +77,7 @@ These hold for any heart and any settings that are accepted, in the recorded run
 - **A signal during a blanking period changes no timer.** A signal is marked as blanked exactly when it falls in one. Every pulse, every wait and every other marker is what the timers give when only pulses and sensed beats start them. That those timers keep the right AV delay and refractory periods is only tested.
 - **The ventricle is never left waiting.** From the start of the run to its end, it's paced or sensed within the lower rate's interval, rounded up to a whole tick. The pulse may not capture.
 - **No cell fires twice within its strand's `recovery`,** whatever stimulates it or is joined to it. That a cell passes on just one wave for each firing, and none in between, is only tested.
-- **A pulse is called captured if its wave fired a cell of the lead's strand 5 or more cells away, and is otherwise called missed.** Working out which wave fired a cell is only tested.
+- **A pulse is called captured if its wave fired 5 cells in a row of the lead's strand, apart from the lead's own, and is otherwise called missed.** Working out which wave fired a cell is only tested.
 - **Every runaway that's found is 4 or more laps, end to end.** In each, the device sensed one ventricular pulse's wave in the atrium, and its next action was the next such pulse, sooner than the lower rate called for. This too rests on which wave fired a cell. That every runaway is found is only tested.
 
 The proofs stop at the log and the findings, so they don't cover the totals or the printed text. Nor do they rule out a panic: indexes and sums are checked as the program runs.

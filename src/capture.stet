@@ -12,11 +12,23 @@ pub table Miss  | reason: Str {
 // The wave of the pulse at `tick` fired 5 cells in a row of the lead's strand, apart from the
 // lead's.
 pub spec fn has_spread(firings: [Firing], heart: Heart, chamber: Chamber, tick: Tick) -> Bool {
-  lead = if chamber == :atrium { heart.atrial_lead } else { heart.ventricular_lead }
   any first in firings {
-    every cell in first.site.cell..first.site.cell + 5 {
-      cell != lead.cell and has_fired(firings, chamber, tick, lead.strand, cell)
-    }
+    first.wave.source == :pulse(chamber)
+      and first.wave.started == tick
+      and has_fired_row(firings, heart, chamber, tick, first.site.cell)
+  }
+}
+
+spec fn has_fired_row(
+  firings: [Firing],
+  heart: Heart,
+  chamber: Chamber,
+  tick: Tick,
+  first: Int,
+) -> Bool {
+  lead = if chamber == :atrium { heart.atrial_lead } else { heart.ventricular_lead }
+  every cell in first..first + 5 {
+    cell != lead.cell and has_fired(firings, chamber, tick, lead.strand, cell)
   }
 }
 
@@ -45,17 +57,69 @@ pub fn responses(firings: [Firing], heart: Heart) -> Responses {
     }
   }
 
+  reached = cells_reached(firings, heart)
   var fired = Set<(Chamber, Tick)>(), spread = Set<(Chamber, Tick)>()
-  for firing in firings {
+  for index, firing in firings {
+    invariant every paced: Chamber {
+      every started: Tick {
+        spread.has((paced, started)) == any at in 0..index {
+          firings[at].wave.source == :pulse(paced)
+            and firings[at].wave.started == started
+            and has_fired_row(firings, heart, paced, started, firings[at].site.cell)
+        }
+      }
+    }
+
     :pulse(chamber) = firing.wave.source else continue
+    tick = firing.wave.started
     lead = heart.lead(chamber)
-    if firing.site.strand != lead.strand { continue }
-    distance = (firing.site.cell - lead.cell).abs()
-    if distance == 0 { fired.add((chamber, firing.wave.started)) }
-    if distance >= spread_cells { spread.add((chamber, firing.wave.started)) }
+    if firing.site == lead { fired.add((chamber, tick)) }
+
+    has_row = is_row_reached(reached, chamber, tick, firing.site.cell, lead.cell)
+    prove has_row == has_fired_row(firings, heart, chamber, tick, firing.site.cell)
+    if has_row { spread.add((chamber, tick)) }
   }
 
   Responses { fired, spread }
+}
+
+// A join can put a far cell next to the lead, so it isn't enough that one of those fired.
+fn is_row_reached(
+  reached: Set<(Chamber, Tick, Int)>,
+  chamber: Chamber,
+  tick: Tick,
+  first: Size,
+  lead: Size,
+) -> Bool {
+  claim result
+    == every cell in first..first + 5 { cell != lead and reached.has((chamber, tick, cell)) }
+
+  for cell in first..first + spread_cells {
+    if cell == lead or not reached.has((chamber, tick, cell)) { return false }
+  }
+
+  true
+}
+
+// Each pulse, with each cell of its lead's strand that its wave fired.
+fn cells_reached(firings: [Firing], heart: Heart) -> Set<(Chamber, Tick, Int)> {
+  claim every chamber: Chamber {
+    every tick: Tick {
+      every cell: Int {
+        result.has((chamber, tick, cell))
+          == has_fired(firings, chamber, tick, heart.lead(chamber).strand, cell)
+      }
+    }
+  }
+
+  var reached = Set<(Chamber, Tick, Int)>()
+  for firing in firings {
+    :pulse(chamber) = firing.wave.source else continue
+    if firing.site.strand != heart.lead(chamber).strand { continue }
+    reached.add((chamber, firing.wave.started, firing.site.cell))
+  }
+
+  reached
 }
 
 // Returns why a pulse missed, or none if it captured.

@@ -6,7 +6,7 @@ pub type Tick = Size
 
 pub const ticks_per_second = 1000
 
-// A wave has spread once it has fired a cell this far along the strand from where it began.
+// A wave has spread once it has fired this many cells in a row, apart from the one where it began.
 pub const spread_cells = 5
 
 pub type Chamber = atrium | ventricle
