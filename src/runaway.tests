@@ -81,3 +81,20 @@ test "loops that take turns, or follow one another, are found separately" {
   expect runaways(turns + later, 60).map(runaway => (runaway.start(), runaway.end()))
     == [(0, 100), (10, 90), (500, 540)]
 }
+
+test "a runaway is found though each of its pulses first sets off one that leads nowhere" {
+  // Both pathways are too slow to recover for the pulse that the quick one's echo sets off.
+  two_ways = """
+    pathway quick cells=25 delay=10 recovery=700
+    pathway slow cells=78 delay=10 recovery=700
+    join ventricle:first quick:first one-way
+    join ventricle:first slow:first one-way
+    join quick:last atrium:last one-way
+    join slow:last atrium:last one-way
+    """
+  var heart = Sample.early_beat.heart(two_ways)
+  heart.extra_beats.clear()
+  recording = recorded(heart, Settings {}, 5500)
+  expect recording.entries.count(entry => entry.marker.label() == "VP") == 9
+  expect recording.runaways().map(runaway => (runaway.start(), runaway.laps.size)) == [(1000, 4)]
+}
