@@ -98,3 +98,32 @@ test "a runaway is found though each of its pulses first sets off one that leads
   expect recording.entries.count(entry => entry.marker.label() == "VP") == 9
   expect recording.runaways().map(runaway => (runaway.start(), runaway.laps.size)) == [(1000, 4)]
 }
+
+// How many pulses back the one is whose echo sets off a pulse, or 0 if no echo does.
+type Back = Int where 0 <= it <= 3
+
+test "however the laps branch, each loop of four or more is found at its full length" (
+  causes: [Back; 16],
+) {
+  // For each pulse, the one that began its loop, and the number of laps since.
+  var history = List<(Tick, Int)>(), laps = List<(Tick, Tick)>()
+  for index, back in causes {
+    if 0 < back <= index {
+      (start, count) = history[index - back]
+      history.push((start, count + 1))
+      laps.push((10 * (index - back), 10 * index))
+    } else {
+      history.push((10 * index, 0))
+    }
+  }
+
+  found = runaways(log_of(laps), 60)
+  for (start, count) in history {
+    if count >= 4 {
+      expect found.any(runaway => runaway.start() == start and runaway.laps.size >= count)
+    }
+  }
+
+  counted = found.flat_map(runaway => runaway.laps)
+  expect Set.of(counted).size == counted.size
+}
