@@ -56,16 +56,22 @@ pub spec fn is_runaway(runaway: Runaway, entries: [Entry], lower_rate: Int) -> B
 pub fn runaways(entries: [Entry], lower_rate: Rate) -> List<Runaway> {
   claim every runaway in result { is_runaway(runaway, entries, lower_rate) }
 
+  laps = find_laps(entries, lower_rate)
+  ahead = laps_ahead(laps)
+
   // Over a long pathway, an echo can arrive after later beats, so several loops may be open at
   // once.
   var loops = List<Runaway>()
-  for lap in find_laps(entries, lower_rate) {
+  for lap in laps {
     invariant every open in loops { is_chain(open.laps) }
     invariant every open in loops {
       every each_lap in open.laps { is_lap(each_lap, entries, lower_rate) }
     }
 
-    if loops.find_last_where(open => open.laps.last()?.to == lap.from) is some(index) {
+    // If a pulse sets off several, its loop goes on with the one that lasts longest.
+    lasts_longest = ahead[lap.from] == 1 + (ahead.get(lap.to) else 0)
+    if lasts_longest
+        and loops.find_last_where(open => open.laps.last()?.to == lap.from) is some(index) {
       loops[index].laps.push(lap)
     } else {
       loops.push(Runaway { laps: [lap] })
@@ -73,6 +79,16 @@ pub fn runaways(entries: [Entry], lower_rate: Rate) -> List<Runaway> {
   }
 
   loops.filter(open => open.laps.size >= min_laps)
+}
+
+// For each pulse that sets off another, the most laps that follow from it, end to end.
+fn laps_ahead(laps: [Lap]) -> Map<Tick, Int> {
+  var ahead = Map<Tick, Int>()
+  for lap in reverse laps {
+    ahead[lap.from] = max(ahead.get(lap.from) else 0, 1 + (ahead.get(lap.to) else 0))
+  }
+
+  ahead
 }
 
 fn find_laps(entries: [Entry], lower_rate: Rate) -> List<Lap> {
