@@ -74,10 +74,9 @@ pub fn responses(firings: [Firing], heart: Heart) -> Responses {
     tick = firing.wave.started
     lead = heart.lead(chamber)
     if firing.site == lead { fired.add((chamber, tick)) }
-
-    has_row = is_row_reached(reached, chamber, tick, firing.site.cell, lead.cell)
-    prove has_row == has_fired_row(firings, heart, chamber, tick, firing.site.cell)
-    if has_row { spread.add((chamber, tick)) }
+    if is_row_reached(reached, chamber, tick, firing.site.cell, lead.cell) {
+      spread.add((chamber, tick))
+    }
   }
 
   Responses { fired, spread }
