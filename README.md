@@ -11,7 +11,7 @@ Build it with `stet release -o out/pacer`.
     out/pacer sweep hearts/early-beat.heart --vary ventricular-output=500,2500 --vary pavb=10..40:10
     out/pacer settings                                   # every setting, with its default and range
 
-It exits with 0 whatever it finds, with 2 for bad input, and with 3 if its output was lost.
+It exits with 0 whatever it finds, with 2 for bad input, with 3 if its output was lost, and with 141 if its reader went away.
 
 ## Reading a strip
 Each column is 40 ms. Here an early ventricular beat (`VS`) echoes up the node. The device takes the echo for an atrial beat (`AS^`) and paces the ventricle (`VP`), which echoes again.
@@ -40,6 +40,8 @@ Each column is 40 ms. Here an early ventricular beat (`VS`) echoes up the node. 
     A cell fires: o the heart's own wave, * a paced wave, ^ an echo.  = excited  . recovering
 
 The outer rows are the voltage under each lead. The ladder between the markers has rows for the first, middle and last cells of each strand.
+
+A runaway's rate is in laps a minute. Over a long pathway, other pulses can come within a lap, and the ventricle is then paced faster than that.
 
 A sweep runs the heart afresh for each combination of values. `R8 E10` means 8 laps of runaway pacing and 10 echoes followed. `I` counts ignored beats, and `M` missed captures.
 
@@ -91,4 +93,6 @@ The proofs stop at the log and the findings, so they don't cover the totals or t
 - The AV delay and the refractory periods, against a separate model of the timers.
 - That the tissue gets just the pulses in the log, and that the device hears every firing under a lead.
 - That each cell of a sweep agrees with the strip for its settings, in tables of up to three axes.
-- Ignored beats, echoes, the reason for a miss, reading descriptions, and the drawing.
+- That a wave that could only come through a ventricle is marked as an echo, on generated hearts.
+- That each loop of 4 or more laps is found at its full length, however its pulses branch, on generated logs.
+- Ignored beats, the reason for a miss, reading descriptions, and the drawing.
