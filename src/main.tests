@@ -101,7 +101,7 @@ test "what the libraries refuse also exits with 2" with scenarios {
 test "every setting is listed" with scenarios {
   with_hearts(() => {
     lines = run_command("settings").stdout.lines().map(line => line.words().list().join(" "))
-    expect lines.size == 11
+    expect lines.size == 12
     expect lines[4] == "pvarp 300 ms 0 or more atrial refractory period after a ventricular event"
   })
 }

@@ -1,5 +1,6 @@
 // A two-chamber (DDD) pacemaker. It knows nothing of the tissue: it's told when a tick has passed
 // and when a lead has picked up a signal, and it says when to pace.
+import ./defences { Defence }
 import ./heart { Chamber, Tick }
 import ./settings { Settings }
 
@@ -7,7 +8,7 @@ import ./settings { Settings }
 pub type Kind = paced | sensed | refractory | blanked
 
 // One entry in the device's log, which is what a strip's marker channel shows.
-pub data Marker { tick: Tick, chamber: Chamber, kind: Kind }
+pub data Marker { tick: Tick, chamber: Chamber, kind: Kind, defence: Defence? = none }
 
 pub fn Marker.is_event(self) -> Bool { @kind is :paced | :sensed }
 
@@ -17,6 +18,8 @@ type Timers {
   atrial_pulse: Tick? = none,
   ventricular_event: Tick? = none,
   is_awaiting_ventricle: Bool = false,
+  has_atrial_signal: Bool = false,  // An AP, AS or AR has come since the ventricular event.
+  defence: Defence? = none,         // The ventricular event's, which decides its pvarp.
 }
 
 pub type Pacemaker {
@@ -77,13 +80,15 @@ pub spec fn obeys_blanking(markers: [Marker], settings: Settings) -> Bool {
 }
 
 // All that the device did up to `now` is what its timers say, when they're started by events alone:
-// each pulse was due, none that was due is missing, and each signal was judged by those timers. So
-// a blanked or refractory signal has no effect on anything after it.
+// each pulse was due, none that was due is missing, and each signal and defence was judged by those
+// timers. So a blanked signal has no effect on anything after it, and a refractory one can only
+// keep a VS from being early.
 pub spec fn is_timed_by_events(markers: [Marker], settings: Settings, now: Tick) -> Bool {
   last = markers.last() else return has_no_pulse_due(Timers {}, settings, 0, now)
   earlier = markers[..markers.size - 1]
   timers = timers_after(earlier)
   has_no_pulse_due(timers_after(markers), settings, last.tick, now)
+    and last.defence == timers.defence_at(last.chamber, last.kind, settings)
     and if last.kind == :paced {
       last.tick > 0
         and timers.due_pulse(settings, last.tick) == last.chamber
@@ -102,18 +107,27 @@ spec fn timers_after(markers: [Marker]) -> Timers {
   last = markers.last() else return Timers {}
   timers = timers_after(markers[..markers.size - 1])
   match (last.kind, last.chamber) {
-    (:blanked | :refractory, _) => timers
+    (:blanked, _) | (:refractory, :ventricle) => timers
+    (:refractory, :atrium) => Timers { ..timers, has_atrial_signal: true }
     (_, :ventricle) => Timers {
       ..timers,
       ventricular_event: last.tick,
       is_awaiting_ventricle: false,
+      has_atrial_signal: false,
+      defence: last.defence,
     }
-    (:sensed, :atrium) => Timers { ..timers, atrial_event: last.tick, is_awaiting_ventricle: true }
+    (:sensed, :atrium) => Timers {
+      ..timers,
+      atrial_event: last.tick,
+      is_awaiting_ventricle: true,
+      has_atrial_signal: true,
+    }
     (:paced, :atrium) => Timers {
       ..timers,
       atrial_event: last.tick,
       atrial_pulse: last.tick,
       is_awaiting_ventricle: true,
+      has_atrial_signal: true,
     }
   }
 }
@@ -167,39 +181,34 @@ pub fn Pacemaker.new(settings: Settings) -> Pacemaker {
   Pacemaker { settings }
 }
 
-// Lets one tick pass, and returns the chamber that it paces, if any.
-pub fn Pacemaker.tick(edit self) -> Chamber? {
+// Lets one tick pass, and returns the marker of the pulse that it gives, if any.
+pub fn Pacemaker.tick(edit self) -> Marker? {
   claim @now == old @now + 1 and @settings == old @settings
   claim match result {
-    some(chamber) => @markers == old @markers + [Marker { tick: @now, chamber, kind: :paced }]
+    some(pulse) =>
+      pulse.tick == @now and pulse.kind == :paced and @markers == old @markers + [pulse]
     none => @markers == old @markers and @timers == old @timers
   }
 
-  now = @now + 1
-  due = @timers.due_pulse(@settings, now)
-  @now = now
-  if due is some(chamber) {
-    marker = Marker { tick: now, chamber, kind: :paced }
-    @timers.restart(marker)
-    @markers.push(marker)
-  }
-
-  due
+  @now += 1
+  chamber = try @timers.due_pulse(@settings, @now)
+  marker = @timers.mark(chamber, :paced, @settings, @now)
+  @markers.push(marker)
+  marker
 }
 
 // Takes a signal from a chamber's lead, and returns what the device made of it.
-pub fn Pacemaker.hear(edit self, chamber: Chamber) -> Kind {
+pub fn Pacemaker.hear(edit self, chamber: Chamber) -> Marker {
   claim if (old self).is_in_blanking_period(chamber) { @timers == old @timers }
-  claim (result == :blanked) == (old self).is_in_blanking_period(chamber)
-  claim result != :paced
-    and @markers == old @markers + [Marker { tick: @now, chamber, kind: result }]
+  claim (result.kind == :blanked) == (old self).is_in_blanking_period(chamber)
+  claim result.tick == @now and result.chamber == chamber and result.kind != :paced
+  claim @markers == old @markers + [result]
   claim @now == old @now and @settings == old @settings
 
   kind = @timers.judge(chamber, @settings, @now)
-  marker = Marker { tick: @now, chamber, kind }
-  if kind == :sensed { @timers.restart(marker) }
+  marker = @timers.mark(chamber, kind, @settings, @now)
   @markers.push(marker)
-  kind
+  marker
 }
 
 fn is_running(started: Tick?, length: Tick, now: Tick) -> Bool {
@@ -227,7 +236,10 @@ fn Timers.judge(self, chamber: Chamber, settings: Settings, now: Tick) -> Kind {
     :atrium => {
       if is_running(@atrial_event, settings.blanking, now) { return :blanked }
       if is_running(@ventricular_event, settings.pvab, now) { return :blanked }
-      if is_running(@ventricular_event, settings.pvarp, now) { return :refractory }
+      if is_running(@ventricular_event, defences.pvarp(@defence, settings), now) {
+        return :refractory
+      }
+
       if @is_awaiting_ventricle { return :refractory }
     }
     :ventricle => {
@@ -240,13 +252,33 @@ fn Timers.judge(self, chamber: Chamber, settings: Settings, now: Tick) -> Kind {
   :sensed
 }
 
+fn Timers.defence_at(self, chamber: Chamber, kind: Kind, settings: Settings) -> Defence? {
+  match (chamber, kind) {
+    (:ventricle, :sensed) if not @has_atrial_signal and settings.pvc_pvarp > settings.pvarp =>
+      :early_beat
+    else => none
+  }
+}
+
+// Takes account of a pulse or a signal, and returns its marker.
+fn Timers.mark(edit self, chamber: Chamber, kind: Kind, settings: Settings, now: Tick) -> Marker {
+  marker = Marker { tick: now, chamber, kind, defence: @defence_at(chamber, kind, settings) }
+  if chamber == :atrium and kind != :blanked { @has_atrial_signal = true }
+  if marker.is_event() { @restart(marker) }
+  marker
+}
+
 fn Timers.restart(edit self, event: Marker) {
   match event.chamber {
     :atrium => {
       @atrial_event = event.tick
       if event.kind == :paced { @atrial_pulse = event.tick }
     }
-    :ventricle => @ventricular_event = event.tick
+    :ventricle => {
+      @ventricular_event = event.tick
+      @has_atrial_signal = false
+      @defence = event.defence
+    }
   }
 
   @is_awaiting_ventricle = event.chamber == :atrium

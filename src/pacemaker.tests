@@ -13,7 +13,12 @@ fn markers_after(settings: Settings, signals: [Signal], ticks: Tick) -> List<Mar
 }
 
 fn channel(signals: [Signal], ticks: Tick, settings: Settings = Settings {}) -> Text {
-  markers_after(settings, signals, ticks).map(marker => "{marker.label()}{marker.tick}").join(" ")
+  words = markers_after(settings, signals, ticks).map(marker => {
+    defence = marker.defence.map(used => "({used.name})") else ""
+    "{marker.label()}{marker.tick}{defence}"
+  })
+
+  words.join(" ")
 }
 
 test "a silent heart is paced in both chambers at the lower rate" {
@@ -59,13 +64,41 @@ test "a device that has just been switched on is listening" {
   expect channel([(1, :atrium), (2, :ventricle)], 2) == "AS1 VS2"
 }
 
+test "a VS is early unless an AP, an AS or an AR has come since the last ventricular event" {
+  (signal, expected) = each(
+    ((1099, Chamber.atrium), "Ab1099 VS1400(early_beat)"),
+    ((1100, Chamber.atrium), "AR1100 VS1400"),
+    ((1300, Chamber.atrium), "AS1300 VS1400"),
+    ((1100, Chamber.ventricle), "VR1100 VS1400(early_beat)"),
+    ((1850, Chamber.ventricle), "VS1400(early_beat) VS1850(early_beat)"),
+    ((2250, Chamber.ventricle), "VS1400(early_beat) AP2220 VS2250"),
+  )
+  expect channel([signal, (1400, :ventricle)], max(signal.0, 1400), Settings { pvc_pvarp: 400 })
+    == "AP820 VP1000 {expected}"
+}
+
+test "an early beat's pvarp is the longer of the two, and ends on its exact tick" {
+  (pvc_pvarp, at, expected) = each(
+    (400, 409, "VS10(early_beat) AR409"),
+    (400, 410, "VS10(early_beat) AS410"),
+    (300, 310, "VS10 AS310"),
+    (200, 309, "VS10 AR309"),
+  )
+  expect channel([(10, :ventricle), (at, :atrium)], at, Settings { pvc_pvarp }) == expected
+}
+
+test "the beat after an early one has the usual pvarp, even if the longer one hadn't ended" {
+  signals: [Signal] = [(10, :ventricle), (200, :atrium), (300, :ventricle), (600, :atrium)]
+  expect channel(signals, 600, Settings { pvc_pvarp: 900 }) == "VS10(early_beat) AR200 VS300 AS600"
+}
+
 // Short periods and gaps, so that generated signals often land on the edges of each.
 type Short = Int where 0 <= it <= 12
 type Quick = Int where 2000 <= it <= 20_000
-type Trial { rates: (Quick, Quick), periods: [Short; 6], gaps: List<(Short, Chamber)> }
+type Trial { rates: (Quick, Quick), periods: [Short; 7], gaps: List<(Short, Chamber)> }
 
 fn Trial.settings(self) -> Settings {
-  [av_delay, pvarp, vrp, blanking, pvab, pavb] = @periods
+  [av_delay, pvarp, vrp, blanking, pvab, pavb, pvc_pvarp] = @periods
   lower_rate = min(@rates.0, @rates.1)
   Settings {
     lower_rate,
@@ -76,6 +109,7 @@ fn Trial.settings(self) -> Settings {
     blanking,
     pvab,
     pavb,
+    pvc_pvarp,
   }
 }
 
@@ -92,10 +126,20 @@ fn Trial.signals(self) -> List<Signal> {
 test "leaving out the blanked and refractory signals changes nothing that the device does" (
   trial: Trial,
 ) {
-  events = markers_after(trial.settings(), trial.signals(), 400).filter(marker => marker.is_event())
+  // With pvc-pvarp on, an AR decides whether a VS is early.
+  settings = Settings { ..trial.settings(), pvc_pvarp: 0 }
+  events = markers_after(settings, trial.signals(), 400).filter(marker => marker.is_event())
   sensed: List<Signal> =
     events.filter(event => event.kind == :sensed).map(event => (event.tick, event.chamber))
-  expect markers_after(trial.settings(), sensed, 400) == events
+  expect markers_after(settings, sensed, 400) == events
+}
+
+test "leaving out the blanked signals and each VR changes no defence either" (trial: Trial) {
+  kept = markers_after(trial.settings(), trial.signals(), 400)
+    .filter(marker => marker.is_event() or marker.label() == "AR")
+  heard: List<Signal> =
+    kept.filter(marker => marker.kind != :paced).map(marker => (marker.tick, marker.chamber))
+  expect markers_after(trial.settings(), heard, 400) == kept
 }
 
 // Counts each timer down, as a device's firmware would.
@@ -150,27 +194,57 @@ fn Countdowns.load(edit self, marker: Marker, settings: Settings) {
     @ventricular_limit = ticks_for(settings.upper_rate)
     @atrial_deaf = max(@atrial_deaf, settings.pvab)
     @ventricular_deaf = max(@ventricular_deaf, settings.blanking)
-    @atrial_refractory = settings.pvarp
+    @atrial_refractory = match marker.defence {
+      none => settings.pvarp
+      some(:early_beat) => settings.pvc_pvarp
+    }
+
     @ventricular_refractory = settings.vrp
   }
 }
 
-test "agrees with a model whose timers count down" (trial: Trial) {
-  settings = trial.settings()
-  signals = trial.signals()
-  var model = Countdowns { escape: ticks_for(settings.lower_rate) }, expected = List<Marker>()
-  for tick in 1..=400 {
-    if model.tick(settings) is some(chamber) {
-      expected.push(Marker { tick, chamber, kind: :paced })
-      model.load(expected[expected.size - 1], settings)
-    }
+// The model's defences keep no state, and read the log afresh each time.
+type Model { settings: Settings, timers: Countdowns, log: List<Marker> = [] }
 
-    for (at, chamber) in signals {
-      if at != tick { continue }
-      expected.push(Marker { tick, chamber, kind: model.judge(chamber) })
-      model.load(expected[expected.size - 1], settings)
+fn Model.is_early(self) -> Bool {
+  for marker in reverse @log {
+    match marker.label() {
+      "AP" | "AS" | "AR" => return false
+      "VP" | "VS" => break
+      else => {}
     }
   }
 
-  expect markers_after(settings, signals, 400) == expected
+  true
+}
+
+fn Model.mark(edit self, take marker: Marker) {
+  if marker.label() == "VS" and @is_early() and @settings.pvc_pvarp > @settings.pvarp {
+    marker.defence = :early_beat
+  }
+
+  @timers.load(marker, @settings)
+  @log.push(marker)
+}
+
+fn modeled(settings: Settings, signals: [Signal], ticks: Tick) -> List<Marker> {
+  var model = Model { settings, timers: Countdowns { escape: ticks_for(settings.lower_rate) } }
+  for tick in 1..=ticks {
+    if model.timers.tick(settings) is some(chamber) {
+      model.mark(Marker { tick, chamber, kind: :paced })
+    }
+
+    for (at, chamber) in signals {
+      if at == tick {
+        model.mark(Marker { tick, chamber, kind: model.timers.judge(chamber) })
+      }
+    }
+  }
+
+  model.log
+}
+
+test "agrees with a model whose timers count down" (trial: Trial) {
+  expect markers_after(trial.settings(), trial.signals(), 400)
+    == modeled(trial.settings(), trial.signals(), 400)
 }

@@ -54,3 +54,10 @@ pub fn cell_for(strip: Str) -> Text {
 
   if faults.is_empty() { "ok" } else { faults.join(" ") }
 }
+
+// A strip's heading, notes and summary, without its pictures or legend.
+pub fn prose(strip: Str) -> Text {
+  parts = strip.trim_end().split_text("\n\n").list()
+  notes = strip.lines().filter(line => line.starts_with("  ") and line.contains(" s  "))
+  ([parts[0]] + notes + [parts[parts.size - 1]]).join("\n")
+}

@@ -1,5 +1,6 @@
 // Puts settings and findings into words.
 import unicode
+import ./defences { Defence }
 import ./findings { Annotation, Findings }
 import ./heart { Tick, ticks_per_second }
 import ./pacemaker { Marker }
@@ -20,8 +21,12 @@ pub fn settings_table() -> Text {
   unicode.format_table(rows, [])
 }
 
-// The values of these settings, in the form that `--set` takes.
-pub fn settings_lines(settings: Settings, shown: [Setting]) -> Text {
+// The values of these settings, in the form that `--set` takes. A defence's setting is left out if
+// it's at its default.
+pub fn settings_lines(settings: Settings, fixed: [Setting]) -> Text {
+  shown = fixed.filter(
+    setting => not setting.is_defence() or settings.get(setting) != Settings {}.get(setting)
+  )
   words = shown.map(setting => "{setting.label()}={settings.get(setting)}")
   shown_lines = words.chunks(5).map(line => line.join(" ") + "\n")
   shown_lines.join("")
@@ -37,6 +42,13 @@ pub fn note(annotation: Annotation) -> Text? {
     :blocked_echo => "echo from the ventricle, blocked by {period(marker)}"
     :evoked if marker.kind == :sensed => "the device took the response to its own pulse for a beat"
     :captured | :heard | :evoked => none
+  }
+}
+
+pub fn defence_note(defence: Defence, settings: Settings) -> Text {
+  pvarp = defences.pvarp(defence, settings)
+  match defence {
+    :early_beat => "early beat: pvarp is {pvarp} ms"
   }
 }
 

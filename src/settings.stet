@@ -20,6 +20,7 @@ pub data Settings {
   pavb: Tick = 30,
   atrial_output: Millivolts = 2500,
   ventricular_output: Millivolts = 2500,
+  pvc_pvarp: Tick = 0,
 }
 
 pub table Setting    | unit: Str | meaning: Str {
@@ -33,7 +34,10 @@ pub table Setting    | unit: Str | meaning: Str {
   pavb               | "ms"      | "ventricular blanking after an atrial pulse"
   atrial_output      | "mV"      | "strength of an atrial pulse"
   ventricular_output | "mV"      | "strength of a ventricular pulse"
+  pvc_pvarp          | "ms"      | "pvarp after an early ventricular beat, if that's longer"
 }
+
+pub fn Setting.is_defence(self) -> Bool { self is :pvc_pvarp }
 
 // The name as it's typed on the command line.
 pub fn Setting.label(self) -> Text { @name.replace("_", "-") }
@@ -46,7 +50,7 @@ pub fn Setting.range(self) -> Text {
   match self {
     :lower_rate | :upper_rate => "from 1 to {ticks_per_minute}"
     :av_delay => "1 or more"
-    :pvarp | :vrp | :blanking | :pvab | :pavb => "0 or more"
+    :pvarp | :vrp | :blanking | :pvab | :pavb | :pvc_pvarp => "0 or more"
     :atrial_output | :ventricular_output => "from 0 to {max_millivolts}"
   }
 }
@@ -63,6 +67,7 @@ pub fn Settings.get(self, setting: Setting) -> Int {
     :pavb => @pavb
     :atrial_output => @atrial_output
     :ventricular_output => @ventricular_output
+    :pvc_pvarp => @pvc_pvarp
   }
 }
 
@@ -85,6 +90,7 @@ pub fn Settings.changed(self, setting: Setting, value: Int) -> Settings? {
     :pavb => Settings { ..self, pavb: try Tick.of(value) }
     :atrial_output => Settings { ..self, atrial_output: try Millivolts.of(value) }
     :ventricular_output => Settings { ..self, ventricular_output: try Millivolts.of(value) }
+    :pvc_pvarp => Settings { ..self, pvc_pvarp: try Tick.of(value) }
   }
 }
 
@@ -135,6 +141,7 @@ test "a setting takes the values at the ends of its range, and none beyond" {
     (Setting.pvarp, 0, -1),
     (Setting.atrial_output, 0, -1),
     (Setting.ventricular_output, 7500, 7501),
+    (Setting.pvc_pvarp, 0, -1),
   )
   expect Settings {}.changed(setting, last)?.get(setting) == last
   expect Settings {}.changed(setting, beyond) is none

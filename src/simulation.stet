@@ -75,12 +75,11 @@ pub fn record(heart: Heart, settings: Settings, ticks: Tick, watch: fn(Tick, Tis
     invariant entries.map(entry => entry.marker) == device.markers and device.settings == settings
     invariant device.now == max(now - 1, 0)
 
-    if now > 0 and device.tick() is some(chamber) {
-      lead = heart.lead(chamber)
-      wave = Wave { source: :pulse(chamber), started: now }
-      marker = Marker { tick: device.now, chamber, kind: :paced }
+    if now > 0 and device.tick() is some(marker) {
+      lead = heart.lead(marker.chamber)
+      wave = Wave { source: :pulse(marker.chamber), started: now }
       entries.push(Entry { marker, wave, phase: living.tissue.phase(lead) })
-      living.tissue.stimulate(lead, settings.output(chamber), wave)
+      living.tissue.stimulate(lead, settings.output(marker.chamber), wave)
     }
 
     fired = living.advance(heart, now)
@@ -88,8 +87,7 @@ pub fn record(heart: Heart, settings: Settings, ticks: Tick, watch: fn(Tick, Tis
     // If both leads pick up a signal in one tick, the ventricle's comes first and blanks the other.
     for chamber in [Chamber.ventricle, Chamber.atrium] {
       signal = fired.first_where(firing => firing.site == heart.lead(chamber)) else continue
-      kind = device.hear(chamber)
-      marker = Marker { tick: device.now, chamber, kind }
+      marker = device.hear(chamber)
       entries.push(Entry { marker, wave: signal.wave, phase: :excited })
     }
 

@@ -32,13 +32,13 @@ pub fn draw(heart: Heart, settings: Settings, ticks: Tick) -> Text {
   var strip = report.settings_lines(settings, Setting.all)
   for start in 0..ticks by ticks_per_panel {
     panel = Panel { start, end: min(start + ticks_per_panel, ticks) }
-    strip.add("\n" + draw_panel(panel, drawn, found))
+    strip.add("\n" + draw_panel(panel, drawn, found, settings))
   }
 
   "{strip}\n{legend}\n{traces.legend}\n\n{report.summary(found)}"
 }
 
-fn draw_panel(panel: Panel, drawn: Traces, found: Findings) -> Text {
+fn draw_panel(panel: Panel, drawn: Traces, found: Findings, settings: Settings) -> Text {
   first = found.annotations.partition_point(annotation => annotation.marker.tick < panel.start)
   end = found.annotations.partition_point(annotation => annotation.marker.tick < panel.end)
   shown = found.annotations[first..end].filter(annotation => is_shown(annotation))
@@ -60,12 +60,20 @@ fn draw_panel(panel: Panel, drawn: Traces, found: Findings) -> Text {
   }
 
   for annotation in shown {
-    note = report.note(annotation) else continue
-    if is_part_of_runaway(annotation, found) { continue }
-    text.add("  {report.seconds(annotation.marker.tick)}  {symbol(annotation)}  {note}\n")
+    if report.note(annotation) is some(note) and not is_part_of_runaway(annotation, found) {
+      text.add(note_line(annotation, note))
+    }
+
+    if annotation.marker.defence is some(defence) {
+      text.add(note_line(annotation, report.defence_note(defence, settings)))
+    }
   }
 
   text
+}
+
+fn note_line(annotation: Annotation, note: Str) -> Text {
+  "  {report.seconds(annotation.marker.tick)}  {symbol(annotation)}  {note}\n"
 }
 
 // Every pulse has a response, which would only clutter the strip unless the device acted on it.

@@ -1,0 +1,27 @@
+// These tests put whole hearts under the defences. pacemaker.tests tries the device on its own.
+import ./printouts
+import ./samples { Sample }
+import ./strip
+
+test "a longer pvarp after an early beat blocks the echo that would start a runaway" {
+  page = strip.draw(Sample.echo.heart(), Settings { pvc_pvarp: 400 }, 6000)
+  expect printouts.prose(page) == """
+    lower-rate=60 upper-rate=120 av-delay=180 pvarp=300 vrp=250
+    blanking=60 pvab=100 pavb=30 atrial-output=2500 ventricular-output=2500
+    pvc-pvarp=400
+      4.110 s  VS  early beat: pvarp is 400 ms
+      4.476 s  AR^  echo from the ventricle, blocked by a refractory period
+    Missed captures  0 of 7
+    Ignored beats    0
+    Echoes followed  0 of 1
+    Runaway pacing   none
+    """
+}
+
+test "a defence's note comes after another on the same marker" {
+  listening = Settings { blanking: 0, vrp: 0, pvc_pvarp: 301 }
+  expect strip.draw(Sample.early_beat.heart(), listening, 1100).contains("""
+      1.000 s  VS  the device took the response to its own pulse for a beat
+      1.000 s  VS  early beat: pvarp is 301 ms
+    """)
+}
