@@ -1,15 +1,70 @@
 // How the device defends itself against echo loops. It goes by its own markers alone, so it can be
 // fooled.
 import ./heart { Tick }
+import ./pacemaker { Marker }
 import ./settings { Settings }
 
+// A test pulse is put off by this long.
+pub const test_delay = 50
+
 // What the device did differently at a ventricular event.
-pub type Defence = | early_beat  // a VS with no atrial signal before it, which gets a longer pvarp
+pub type Defence =
+  | early_beat  // a VS with no atrial signal before it, which gets a longer pvarp
+  | loop_test   // a VP that's put off, to see whether the next atrial beat moves with it
 
 // The pvarp of a ventricular event that had this defence, or none.
 pub fn pvarp(defence: Defence?, settings: Settings) -> Tick {
   match defence {
     none => settings.pvarp
     some(:early_beat) => settings.pvc_pvarp
+    some(:loop_test) => max(settings.pvarp - test_delay, 0)
   }
+}
+
+// What the latest events say about a loop. A *quick return* is an AS that's the next event after a
+// VP, less than loop-window later, and that time is its *wait*.
+pub type LoopWatch =
+  | idle                             // the last event was neither a VP nor a counted return
+  | paced(pulse: Tick, count: Size)  // it was a VP, after this many quick returns in a row
+  | returned(count: Size)            // it was a quick return
+  | test_due                         // it was the one that filled the count
+
+// The defence that the coming VP will be, unless a VS comes first.
+pub fn LoopWatch.planned(self) -> Defence? {
+  match self {
+    :test_due => :loop_test
+    :idle | :paced(_, _) | :returned(_) => none
+  }
+}
+
+pub fn LoopWatch.after(self, event: Marker, settings: Settings) -> LoopWatch {
+  match (event.chamber, event.kind) {
+    (:ventricle, :paced) => @after_pulse(event.tick)
+    (:atrium, :sensed) => @after_return(event.tick, settings)
+    else => :idle
+  }
+}
+
+fn LoopWatch.after_pulse(self, now: Tick) -> LoopWatch {
+  match self {
+    :returned(count) => :paced(now, count)
+    :test_due => :idle  // A quick return straight after a test isn't counted.
+    :idle | :paced(_, _) => :paced(now, 0)
+  }
+}
+
+fn LoopWatch.after_return(self, now: Tick, settings: Settings) -> LoopWatch {
+  match self {
+    :paced(pulse, count) if settings.loop_beats > 0 and now - pulse < settings.loop_window => {
+      if count + 1 < settings.loop_beats { return :returned(count + 1) }
+      if has_room_for_test(now - pulse, settings) { :test_due } else { :idle }
+    }
+    else => :idle
+  }
+}
+
+// Whether the pulse that follows a return with this wait can be put off, and not be late.
+fn has_room_for_test(wait: Int, settings: Settings) -> Bool {
+  usual_interval = max(wait + settings.av_delay, settings.upper_interval())
+  usual_interval + test_delay <= settings.lower_interval()
 }

@@ -1,4 +1,5 @@
 // These tests put whole hearts under the defences. pacemaker.tests tries the device on its own.
+import ./description
 import ./printouts
 import ./samples { Sample }
 import ./strip
@@ -24,4 +25,31 @@ test "a defence's note comes after another on the same marker" {
       1.000 s  VS  the device took the response to its own pulse for a beat
       1.000 s  VS  early beat: pvarp is 301 ms
     """)
+}
+
+// Two chambers with nothing between them, and these lines to make them beat.
+fn unjoined(beats: Str) -> Text {
+  """
+    atrium atrium cells=20 delay=4 recovery=220
+    ventricle ventricle cells=20 delay=3 recovery=280
+    {beats}
+    lead atrium:6
+    lead ventricle:16
+    """
+}
+
+test "a fast atrium is tested, and loses no beat" {
+  heart = description.parse(unjoined("rhythm atrium:first every=522"))
+  expect printouts.prose(strip.draw(heart, Settings { loop_beats: 4 }, 6000)) == """
+    lower-rate=60 upper-rate=120 av-delay=180 pvarp=300 vrp=250
+    blanking=60 pvab=100 pavb=30 atrial-output=2500 ventricular-output=2500
+    loop-beats=4
+      2.859 s  VP  loop test: put off by 50 ms
+      5.469 s  VP  loop test: put off by 50 ms
+    Missed captures  0 of 11
+    Ignored beats    0
+    Echoes followed  0 of 0
+    Runaway pacing   none
+    Loop tests       2
+    """
 }

@@ -72,7 +72,14 @@ fn is_evoked(signal: Entry, earlier: [Entry]) -> Bool {
   previous.marker.kind == :paced and previous.marker.tick == signal.wave.started
 }
 
-pub data Totals { pulses: Int, missed: Int, ignored: Int, echoes: Int, followed_echoes: Int }
+pub data Totals {
+  pulses: Int,
+  missed: Int,
+  ignored: Int,
+  echoes: Int,
+  followed_echoes: Int,
+  loop_tests: Int = 0,
+}
 
 pub fn Findings.totals(self) -> Totals {
   meanings = @annotations.map(annotation => annotation.meaning)
@@ -82,5 +89,6 @@ pub fn Findings.totals(self) -> Totals {
     ignored: meanings.count(meaning => meaning is :ignored),
     echoes: meanings.count(meaning => meaning is :followed_echo | :blocked_echo),
     followed_echoes: meanings.count(meaning => meaning is :followed_echo),
+    loop_tests: @annotations.count(annotation => annotation.marker.defence == :loop_test),
   }
 }

@@ -1,6 +1,6 @@
 // A two-chamber (DDD) pacemaker. It knows nothing of the tissue: it's told when a tick has passed
 // and when a lead has picked up a signal, and it says when to pace.
-import ./defences { Defence }
+import ./defences { Defence, LoopWatch }
 import ./heart { Chamber, Tick }
 import ./settings { Settings }
 
@@ -20,6 +20,7 @@ type Timers {
   is_awaiting_ventricle: Bool = false,
   has_atrial_signal: Bool = false,  // An AP, AS or AR has come since the ventricular event.
   defence: Defence? = none,         // The ventricular event's, which decides its pvarp.
+  loop_watch: LoopWatch = :idle,
 }
 
 pub type Pacemaker {
@@ -39,7 +40,7 @@ pub type Pacemaker {
   claim (@now - (@timers.ventricular_event else 0)) * @settings.lower_rate < 60_000
 
   // The timers agree with the log.
-  claim @timers == timers_after(@markers)
+  claim @timers == timers_after(@markers, @settings)
   claim is_latest(@timers.atrial_event, @markers, :atrium, false, @now)
   claim is_latest(@timers.atrial_pulse, @markers, :atrium, true, @now)
   claim is_latest(@timers.ventricular_event, @markers, :ventricle, false, @now)
@@ -86,8 +87,8 @@ pub spec fn obeys_blanking(markers: [Marker], settings: Settings) -> Bool {
 pub spec fn is_timed_by_events(markers: [Marker], settings: Settings, now: Tick) -> Bool {
   last = markers.last() else return has_no_pulse_due(Timers {}, settings, 0, now)
   earlier = markers[..markers.size - 1]
-  timers = timers_after(earlier)
-  has_no_pulse_due(timers_after(markers), settings, last.tick, now)
+  timers = timers_after(earlier, settings)
+  has_no_pulse_due(timers_after(markers, settings), settings, last.tick, now)
     and last.defence == timers.defence_at(last.chamber, last.kind, settings)
     and if last.kind == :paced {
       last.tick > 0
@@ -103,9 +104,9 @@ spec fn has_no_pulse_due(timers: Timers, settings: Settings, after: Tick, until:
   after <= until and every tick in after + 1..=until { timers.due_pulse(settings, tick) is none }
 }
 
-spec fn timers_after(markers: [Marker]) -> Timers {
+spec fn timers_after(markers: [Marker], settings: Settings) -> Timers {
   last = markers.last() else return Timers {}
-  timers = timers_after(markers[..markers.size - 1])
+  timers = timers_after(markers[..markers.size - 1], settings)
   match (last.kind, last.chamber) {
     (:blanked, _) | (:refractory, :ventricle) => timers
     (:refractory, :atrium) => Timers { ..timers, has_atrial_signal: true }
@@ -115,19 +116,15 @@ spec fn timers_after(markers: [Marker]) -> Timers {
       is_awaiting_ventricle: false,
       has_atrial_signal: false,
       defence: last.defence,
+      loop_watch: timers.loop_watch.after(last, settings),
     }
-    (:sensed, :atrium) => Timers {
+    (_, :atrium) => Timers {
       ..timers,
       atrial_event: last.tick,
+      atrial_pulse: if last.kind == :paced { last.tick } else { timers.atrial_pulse },
       is_awaiting_ventricle: true,
       has_atrial_signal: true,
-    }
-    (:paced, :atrium) => Timers {
-      ..timers,
-      atrial_event: last.tick,
-      atrial_pulse: last.tick,
-      is_awaiting_ventricle: true,
-      has_atrial_signal: true,
+      loop_watch: timers.loop_watch.after(last, settings),
     }
   }
 }
@@ -211,7 +208,7 @@ pub fn Pacemaker.hear(edit self, chamber: Chamber) -> Marker {
   marker
 }
 
-fn is_running(started: Tick?, length: Tick, now: Tick) -> Bool {
+fn is_running(started: Tick?, length: Int, now: Tick) -> Bool {
   started is some(tick) and now - tick < length
 }
 
@@ -221,8 +218,9 @@ fn Timers.due_pulse(self, settings: Settings, now: Tick) -> Chamber? {
 
   // A pulse that would break the upper rate is put off until it wouldn't.
   if @is_awaiting_ventricle {
-    if is_running(@atrial_event, settings.av_delay, now) { return none }
-    if is_running(@ventricular_event, settings.upper_interval(), now) { return none }
+    delay = if @loop_watch.planned() == :loop_test { defences.test_delay } else { 0 }
+    if is_running(@atrial_event, settings.av_delay + delay, now) { return none }
+    if is_running(@ventricular_event, settings.upper_interval() + delay, now) { return none }
     return :ventricle
   }
 
@@ -256,6 +254,7 @@ fn Timers.defence_at(self, chamber: Chamber, kind: Kind, settings: Settings) -> 
   match (chamber, kind) {
     (:ventricle, :sensed) if not @has_atrial_signal and settings.pvc_pvarp > settings.pvarp =>
       :early_beat
+    (:ventricle, :paced) => @loop_watch.planned()
     else => none
   }
 }
@@ -264,11 +263,11 @@ fn Timers.defence_at(self, chamber: Chamber, kind: Kind, settings: Settings) -> 
 fn Timers.mark(edit self, chamber: Chamber, kind: Kind, settings: Settings, now: Tick) -> Marker {
   marker = Marker { tick: now, chamber, kind, defence: @defence_at(chamber, kind, settings) }
   if chamber == :atrium and kind != :blanked { @has_atrial_signal = true }
-  if marker.is_event() { @restart(marker) }
+  if marker.is_event() { @restart(marker, settings) }
   marker
 }
 
-fn Timers.restart(edit self, event: Marker) {
+fn Timers.restart(edit self, event: Marker, settings: Settings) {
   match event.chamber {
     :atrium => {
       @atrial_event = event.tick
@@ -282,6 +281,7 @@ fn Timers.restart(edit self, event: Marker) {
   }
 
   @is_awaiting_ventricle = event.chamber == :atrium
+  @loop_watch = @loop_watch.after(event, settings)
 }
 
 // The label that engineers know from a marker channel, such as AS or VP.

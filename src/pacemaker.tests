@@ -1,3 +1,5 @@
+import arrays
+
 type Signal = (Tick, Chamber)
 
 fn markers_after(settings: Settings, signals: [Signal], ticks: Tick) -> List<Marker> {
@@ -92,6 +94,51 @@ test "the beat after an early one has the usual pvarp, even if the longer one ha
   expect channel(signals, 600, Settings { pvc_pvarp: 900 }) == "VS10(early_beat) AR200 VS300 AS600"
 }
 
+fn atrial(ticks: [Tick]) -> List<Signal> { ticks.map(tick => (tick, Chamber.atrium)) }
+
+// The marker channel after the device's first two pulses, which are AP820 and VP1000.
+fn after_first_beat(signals: [Signal], ticks: Tick, settings: Settings) -> Text {
+  channel(signals, ticks, settings).trim_prefix("AP820 VP1000 ")
+}
+
+test "a test pulse comes 50 ms after the AV delay or the upper rate would have let it" {
+  (at, expected) = each(
+    (1300, "AS1300 VP1550(loop_test)"),
+    (1399, "AS1399 VP1629(loop_test)"),
+    (1400, "AS1400 VP1580"),
+  )
+  expect after_first_beat(atrial([at]), 1700, Settings { loop_beats: 1 }) == expected
+}
+
+test "there's no test if the lower rate leaves less than 50 ms, and the count starts again" {
+  (second, expected) =
+    each((2270, "AS2270 VP2500(loop_test) AS2900 VP3080"), (2271, "AS2271 VP2451 AS2900 VP3080"))
+  settings = Settings { loop_beats: 2, loop_window: 900 }
+  expect after_first_beat(atrial([1320, second, 2900]), 3200, settings)
+    == "AS1320 VP1500 {expected}"
+}
+
+test "a test pulse's pvarp is 50 ms shorter, but not below 0, and its blanking is the same" {
+  (pvarp, pvab, at, expected) = each(
+    (300, 100, 1799, "AR1799"),
+    (300, 100, 1800, "AS1800"),
+    (30, 0, 1550, "AS1550"),
+    (30, 100, 1649, "Ab1649"),
+  )
+  expect after_first_beat(atrial([1300, at]), at, Settings { loop_beats: 1, pvarp, pvab })
+    == "AS1300 VP1550(loop_test) {expected}"
+}
+
+test "a VS cancels a test, even in the time that the pulse was put off by" {
+  expect after_first_beat([(1300, :atrium), (1549, :ventricle)], 2549, Settings { loop_beats: 1 })
+    == "AS1300 VS1549 AP2369 VP2549"
+}
+
+test "a quick return straight after a test isn't counted" {
+  expect after_first_beat(atrial([1320, 1820, 2370]), 2600, Settings { loop_beats: 1 })
+    == "AS1320 VP1550(loop_test) AS1820 VP2050 AS2370 VP2600(loop_test)"
+}
+
 // Short periods and gaps, so that generated signals often land on the edges of each.
 type Short = Int where 0 <= it <= 12
 type Quick = Int where 2000 <= it <= 20_000
@@ -137,9 +184,7 @@ test "leaving out the blanked and refractory signals changes nothing that the de
 test "leaving out the blanked signals and each VR changes no defence either" (trial: Trial) {
   kept = markers_after(trial.settings(), trial.signals(), 400)
     .filter(marker => marker.is_event() or marker.label() == "AR")
-  heard: List<Signal> =
-    kept.filter(marker => marker.kind != :paced).map(marker => (marker.tick, marker.chamber))
-  expect markers_after(trial.settings(), heard, 400) == kept
+  expect markers_after(trial.settings(), signals_in(kept), 400) == kept
 }
 
 // Counts each timer down, as a device's firmware would.
@@ -197,14 +242,53 @@ fn Countdowns.load(edit self, marker: Marker, settings: Settings) {
     @atrial_refractory = match marker.defence {
       none => settings.pvarp
       some(:early_beat) => settings.pvc_pvarp
+      some(:loop_test) => settings.pvarp - 50
     }
 
     @ventricular_refractory = settings.vrp
   }
 }
 
-// The model's defences keep no state, and read the log afresh each time.
-type Model { settings: Settings, timers: Countdowns, log: List<Marker> = [] }
+// Adds the defences as NOTES.md words them, with a count and the log to look back at.
+type Model {
+  settings: Settings,
+  timers: Countdowns,
+  log: List<Marker> = [],
+  events: List<Marker> = [],
+  count: Int = 0,
+  coming: Defence? = none,
+}
+
+fn Model.new(settings: Settings) -> Model {
+  Model { settings, timers: Countdowns { escape: ticks_for(settings.lower_rate) } }
+}
+
+// The wait of the event that's this many before the latest, if it was a quick return.
+fn Model.wait(self, back: Int) -> Int? {
+  beat = try @events.get(@events.size - 1 - back)
+  pulse = try @events.get(@events.size - 2 - back)
+  if pulse.label() != "VP" or beat.label() != "AS" { return none }
+  if beat.tick - pulse.tick < @settings.loop_window { beat.tick - pulse.tick } else { none }
+}
+
+fn Model.watch(edit self, event: Marker) {
+  follows_test = @events.last()?.defence == :loop_test
+  @events.push(event)
+  @coming = none
+  if @wait(0) is none {
+    if event.label() != "VP" or @wait(1) is none { @count = 0 }
+    return
+  }
+
+  if follows_test { return }
+  @count += 1
+  if @count != @settings.loop_beats { return }
+  @count = 0
+  usual = max(@timers.av else 0, @timers.ventricular_limit)
+  if @timers.escape - usual < 50 { return }
+  @timers.av = usual + 50
+  @coming = :loop_test
+}
 
 fn Model.is_early(self) -> Bool {
   for marker in reverse @log {
@@ -223,28 +307,78 @@ fn Model.mark(edit self, take marker: Marker) {
     marker.defence = :early_beat
   }
 
+  if marker.label() == "VP" { marker.defence = @coming }
   @timers.load(marker, @settings)
+  if marker.is_event() { @watch(marker) }
   @log.push(marker)
 }
 
-fn modeled(settings: Settings, signals: [Signal], ticks: Tick) -> List<Marker> {
-  var model = Model { settings, timers: Countdowns { escape: ticks_for(settings.lower_rate) } }
-  for tick in 1..=ticks {
-    if model.timers.tick(settings) is some(chamber) {
-      model.mark(Marker { tick, chamber, kind: :paced })
+fn Model.step(edit self, tick: Tick, signals: [Signal]) {
+  if @timers.tick(@settings) is some(chamber) { @mark(Marker { tick, chamber, kind: :paced }) }
+  for (at, chamber) in signals {
+    if at == tick {
+      @mark(Marker { tick, chamber, kind: @timers.judge(chamber) })
     }
+  }
+}
 
-    for (at, chamber) in signals {
-      if at == tick {
-        model.mark(Marker { tick, chamber, kind: model.timers.judge(chamber) })
-      }
-    }
+test "agrees with a model whose timers count down" (trial: Trial) {
+  signals = trial.signals()
+  var model = Model(trial.settings())
+  for tick in 1..=400 { model.step(tick, signals) }
+  expect markers_after(trial.settings(), signals, 400) == model.log
+}
+
+// Random signals seldom make a loop, so here each ventricular event is answered by an atrial signal
+// and sometimes a stray one. Times are near multiples of 25, so they often land on a rule's edge.
+type Fifth = Int where 0 <= it <= 4
+type Nudge = Int where -1 <= it <= 1
+type Span { steps: Fifth, nudge: Nudge }
+
+fn Span.ticks(self) -> Tick { max(25 * @steps + @nudge, 0) }
+
+type LoopTrial { spans: [Span; 8], loop_beats: Fifth, answers: [(Span, Span, Fifth); 30] }
+
+fn LoopTrial.settings(self) -> Settings {
+  [upper, room, av_delay, pvarp, pvc_pvarp, window, vrp, pvab] =
+    arrays.map(@spans, span => span.ticks())
+  Settings {
+    lower_rate: 60_000 / (150 + upper + room),
+    upper_rate: 60_000 / (100 + upper),
+    av_delay: 1 + av_delay / 2,
+    pvarp,
+    vrp,
+    blanking: 10,
+    pvab: pvab / 2,
+    pvc_pvarp,
+    loop_beats: @loop_beats,
+    loop_window: 75 + window,
+  }
+}
+
+const loop_ticks = 4000
+
+fn LoopTrial.modeled(self) -> List<Marker> {
+  var model = Model(@settings()), pending = List<Signal>(), beats = 0
+  for tick in 1..=loop_ticks {
+    model.step(tick, pending)
+    last = model.events.last() else continue
+    if last.tick != tick or last.chamber != :ventricle { continue }
+    (echo, stray, choice) = @answers[beats % @answers.size]
+    beats += 1
+    pending = [(tick + 50 + echo.ticks(), :atrium)]
+    if choice == 3 { pending.push((tick + 1 + stray.ticks(), :atrium)) }
+    if choice == 4 { pending.push((tick + 1 + 2 * stray.ticks(), :ventricle)) }
   }
 
   model.log
 }
 
-test "agrees with a model whose timers count down" (trial: Trial) {
-  expect markers_after(trial.settings(), trial.signals(), 400)
-    == modeled(trial.settings(), trial.signals(), 400)
+fn signals_in(markers: [Marker]) -> List<Signal> {
+  markers.filter(marker => marker.kind != :paced).map(marker => (marker.tick, marker.chamber))
+}
+
+test "agrees with the model when its beats are answered, as in a loop" (trial: LoopTrial) {
+  expected = trial.modeled()
+  expect markers_after(trial.settings(), signals_in(expected), loop_ticks) == expected
 }

@@ -49,6 +49,7 @@ pub fn defence_note(defence: Defence, settings: Settings) -> Text {
   pvarp = defences.pvarp(defence, settings)
   match defence {
     :early_beat => "early beat: pvarp is {pvarp} ms"
+    :loop_test => "loop test: put off by {defences.test_delay} ms"
   }
 }
 
@@ -56,15 +57,16 @@ fn period(marker: Marker) -> Str {
   if marker.kind == :blanked { "a blanking period" } else { "a refractory period" }
 }
 
-pub fn summary(findings: Findings) -> Text {
+pub fn summary(findings: Findings, settings: Settings) -> Text {
   totals = findings.totals()
   runaways = findings.runaways.map(runaway => describe(runaway))
-  lines = [
+  var lines: List<Text> = [
     "Missed captures  {totals.missed} of {totals.pulses}",
     "Ignored beats    {totals.ignored}",
     "Echoes followed  {totals.followed_echoes} of {totals.echoes}",
     "Runaway pacing   {if runaways.is_empty() { "none" } else { runaways.join("\n                 ") }}",
   ]
+  if settings.loop_beats > 0 { lines.push("Loop tests       {totals.loop_tests}") }
   lines.join("\n") + "\n"
 }
 

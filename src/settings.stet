@@ -21,6 +21,8 @@ pub data Settings {
   atrial_output: Millivolts = 2500,
   ventricular_output: Millivolts = 2500,
   pvc_pvarp: Tick = 0,
+  loop_beats: Size = 0,
+  loop_window: Tick = 400,
 }
 
 pub table Setting    | unit: Str | meaning: Str {
@@ -35,9 +37,11 @@ pub table Setting    | unit: Str | meaning: Str {
   atrial_output      | "mV"      | "strength of an atrial pulse"
   ventricular_output | "mV"      | "strength of a ventricular pulse"
   pvc_pvarp          | "ms"      | "pvarp after an early ventricular beat, if that's longer"
+  loop_beats         | "beats"   | "quick returns in a row that prompt a loop test, or 0 for off"
+  loop_window        | "ms"      | "an AS sooner than this after a VP is a quick return"
 }
 
-pub fn Setting.is_defence(self) -> Bool { self is :pvc_pvarp }
+pub fn Setting.is_defence(self) -> Bool { self is :pvc_pvarp | :loop_beats | :loop_window }
 
 // The name as it's typed on the command line.
 pub fn Setting.label(self) -> Text { @name.replace("_", "-") }
@@ -50,7 +54,8 @@ pub fn Setting.range(self) -> Text {
   match self {
     :lower_rate | :upper_rate => "from 1 to {ticks_per_minute}"
     :av_delay => "1 or more"
-    :pvarp | :vrp | :blanking | :pvab | :pavb | :pvc_pvarp => "0 or more"
+    :pvarp | :vrp | :blanking | :pvab | :pavb => "0 or more"
+    :pvc_pvarp | :loop_beats | :loop_window => "0 or more"
     :atrial_output | :ventricular_output => "from 0 to {max_millivolts}"
   }
 }
@@ -68,6 +73,8 @@ pub fn Settings.get(self, setting: Setting) -> Int {
     :atrial_output => @atrial_output
     :ventricular_output => @ventricular_output
     :pvc_pvarp => @pvc_pvarp
+    :loop_beats => @loop_beats
+    :loop_window => @loop_window
   }
 }
 
@@ -91,6 +98,8 @@ pub fn Settings.changed(self, setting: Setting, value: Int) -> Settings? {
     :atrial_output => Settings { ..self, atrial_output: try Millivolts.of(value) }
     :ventricular_output => Settings { ..self, ventricular_output: try Millivolts.of(value) }
     :pvc_pvarp => Settings { ..self, pvc_pvarp: try Tick.of(value) }
+    :loop_beats => Settings { ..self, loop_beats: try Size.of(value) }
+    :loop_window => Settings { ..self, loop_window: try Tick.of(value) }
   }
 }
 
@@ -142,6 +151,8 @@ test "a setting takes the values at the ends of its range, and none beyond" {
     (Setting.atrial_output, 0, -1),
     (Setting.ventricular_output, 7500, 7501),
     (Setting.pvc_pvarp, 0, -1),
+    (Setting.loop_beats, 0, -1),
+    (Setting.loop_window, 0, -1),
   )
   expect Settings {}.changed(setting, last)?.get(setting) == last
   expect Settings {}.changed(setting, beyond) is none

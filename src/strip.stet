@@ -35,7 +35,7 @@ pub fn draw(heart: Heart, settings: Settings, ticks: Tick) -> Text {
     strip.add("\n" + draw_panel(panel, drawn, found, settings))
   }
 
-  "{strip}\n{legend}\n{traces.legend}\n\n{report.summary(found)}"
+  "{strip}\n{legend}\n{traces.legend}\n\n{report.summary(found, settings)}"
 }
 
 fn draw_panel(panel: Panel, drawn: Traces, found: Findings, settings: Settings) -> Text {

@@ -56,7 +56,8 @@ test "a cell adds up the laps of all the runaways that a strip lists" {
   })
 
   found = Findings { annotations: [], runaways }
-  expect outcome(found).cell() == "R11" and printouts.cell_for(report.summary(found)) == "R11"
+  expect outcome(found).cell() == "R11"
+    and printouts.cell_for(report.summary(found, Settings {})) == "R11"
 }
 
 // Each is in range for every setting, and some of them make the rates or the AV delay conflict.
