@@ -7,10 +7,14 @@ import ./settings { Settings }
 // A test pulse is put off by this long.
 pub const test_delay = 50
 
+// Two waits agree if they differ by less than this.
+const tolerance = 25
+
 // What the device did differently at a ventricular event.
 pub type Defence =
   | early_beat  // a VS with no atrial signal before it, which gets a longer pvarp
   | loop_test   // a VP that's put off, to see whether the next atrial beat moves with it
+  | loop_break  // a VP whose pvarp is long enough to block its echo
 
 // The pvarp of a ventricular event that had this defence, or none.
 pub fn pvarp(defence: Defence?, settings: Settings) -> Tick {
@@ -18,22 +22,26 @@ pub fn pvarp(defence: Defence?, settings: Settings) -> Tick {
     none => settings.pvarp
     some(:early_beat) => settings.pvc_pvarp
     some(:loop_test) => max(settings.pvarp - test_delay, 0)
+    some(:loop_break) => settings.loop_window
   }
 }
 
 // What the latest events say about a loop. A *quick return* is an AS that's the next event after a
 // VP, less than loop-window later, and that time is its *wait*.
 pub type LoopWatch =
-  | idle                             // the last event was neither a VP nor a counted return
+  | idle                             // the last event leads to nothing
   | paced(pulse: Tick, count: Size)  // it was a VP, after this many quick returns in a row
   | returned(count: Size)            // it was a quick return
-  | test_due                         // it was the one that filled the count
+  | test_due(wait: Int)              // it was the one that filled the count
+  | tested(pulse: Tick, wait: Int)   // it was the test pulse that this wait prompted
+  | break_due                        // it was a quick return that moved with the test pulse
 
 // The defence that the coming VP will be, unless a VS comes first.
 pub fn LoopWatch.planned(self) -> Defence? {
   match self {
-    :test_due => :loop_test
-    :idle | :paced(_, _) | :returned(_) => none
+    :test_due(_) => :loop_test
+    :break_due => :loop_break
+    :idle | :paced(_, _) | :returned(_) | :tested(_, _) => none
   }
 }
 
@@ -48,8 +56,8 @@ pub fn LoopWatch.after(self, event: Marker, settings: Settings) -> LoopWatch {
 fn LoopWatch.after_pulse(self, now: Tick) -> LoopWatch {
   match self {
     :returned(count) => :paced(now, count)
-    :test_due => :idle  // A quick return straight after a test isn't counted.
-    :idle | :paced(_, _) => :paced(now, 0)
+    :test_due(wait) => :tested(now, wait)
+    :idle | :paced(_, _) | :tested(_, _) | :break_due => :paced(now, 0)
   }
 }
 
@@ -57,7 +65,11 @@ fn LoopWatch.after_return(self, now: Tick, settings: Settings) -> LoopWatch {
   match self {
     :paced(pulse, count) if settings.loop_beats > 0 and now - pulse < settings.loop_window => {
       if count + 1 < settings.loop_beats { return :returned(count + 1) }
-      if has_room_for_test(now - pulse, settings) { :test_due } else { :idle }
+      if has_room_for_test(now - pulse, settings) { :test_due(now - pulse) } else { :idle }
+    }
+    // An echo moves with the pulse, so its wait stays the same. A sinus beat's gets shorter.
+    :tested(pulse, wait) if now - pulse < settings.loop_window => {
+      if (now - pulse - wait).abs() < tolerance { :break_due } else { :idle }
     }
     else => :idle
   }

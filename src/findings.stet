@@ -79,6 +79,7 @@ pub data Totals {
   echoes: Int,
   followed_echoes: Int,
   loop_tests: Int = 0,
+  loop_breaks: Int = 0,
 }
 
 pub fn Findings.totals(self) -> Totals {
@@ -90,5 +91,6 @@ pub fn Findings.totals(self) -> Totals {
     echoes: meanings.count(meaning => meaning is :followed_echo | :blocked_echo),
     followed_echoes: meanings.count(meaning => meaning is :followed_echo),
     loop_tests: @annotations.count(annotation => annotation.marker.defence == :loop_test),
+    loop_breaks: @annotations.count(annotation => annotation.marker.defence == :loop_break),
   }
 }

@@ -139,6 +139,44 @@ test "a quick return straight after a test isn't counted" {
     == "AS1320 VP1550(loop_test) AS1820 VP2050 AS2370 VP2600(loop_test)"
 }
 
+test "a break needs a quick return whose wait is within 25 ms of the one before the test" {
+  (at, expected) = each(
+    (1925, "AS1925 VP2105"),
+    (1926, "AS1926 VP2106(loop_break)"),
+    (1974, "AS1974 VP2154(loop_break)"),
+    (1975, "AS1975 VP2155"),
+  )
+  expect after_first_beat(atrial([1360, at]), 2200, Settings { loop_beats: 1 })
+    == "AS1360 VP1590(loop_test) {expected}"
+}
+
+test "a return that agrees with the test's wait, but isn't quick, brings no break" {
+  expect after_first_beat(atrial([1390, 2020]), 2200, Settings { loop_beats: 1 })
+    == "AS1390 VP1620(loop_test) AS2020 VP2200"
+}
+
+test "a break's pvarp is loop-window, for that beat alone" {
+  (third, fourth, expected) = each(
+    (2449, 3349, "AR2449 AP2870 VP3050 AR3349"),
+    (2450, 2930, "AS2450 VP2630 AS2930 VP3180(loop_test)"),
+  )
+  expect after_first_beat(atrial([1320, 1870, third, fourth]), 3349, Settings { loop_beats: 1 })
+    == "AS1320 VP1550(loop_test) AS1870 VP2050(loop_break) {expected}"
+}
+
+test "a VS cancels a break, and has the usual pvarp" {
+  signals = atrial([1320, 1870, 2349]) + [(2049, Chamber.ventricle)]
+  expect after_first_beat(signals, 2600, Settings { loop_beats: 1 })
+    == "AS1320 VP1550(loop_test) AS1870 VS2049 AS2349 VP2549"
+}
+
+test "signals that aren't events don't disturb a test or a break" {
+  signals = atrial([1200, 1320, 1400, 1600, 1700, 1870])
+    + [(1560, Chamber.ventricle), (1710, Chamber.ventricle)]
+  expect after_first_beat(signals, 2050, Settings { loop_beats: 1 })
+    == "AR1200 AS1320 AR1400 VP1550(loop_test) Vb1560 Ab1600 AR1700 VR1710 AS1870 VP2050(loop_break)"
+}
+
 // Short periods and gaps, so that generated signals often land on the edges of each.
 type Short = Int where 0 <= it <= 12
 type Quick = Int where 2000 <= it <= 20_000
@@ -243,6 +281,7 @@ fn Countdowns.load(edit self, marker: Marker, settings: Settings) {
       none => settings.pvarp
       some(:early_beat) => settings.pvc_pvarp
       some(:loop_test) => settings.pvarp - 50
+      some(:loop_break) => settings.loop_window
     }
 
     @ventricular_refractory = settings.vrp
@@ -275,12 +314,17 @@ fn Model.watch(edit self, event: Marker) {
   follows_test = @events.last()?.defence == :loop_test
   @events.push(event)
   @coming = none
-  if @wait(0) is none {
+  wait = @wait(0) else {
     if event.label() != "VP" or @wait(1) is none { @count = 0 }
     return
   }
 
-  if follows_test { return }
+  if follows_test {
+    prompting = @wait(2) else panic("a test follows a quick return")
+    if (wait - prompting).abs() < 25 { @coming = :loop_break }
+    return
+  }
+
   @count += 1
   if @count != @settings.loop_beats { return }
   @count = 0
@@ -337,22 +381,26 @@ type Span { steps: Fifth, nudge: Nudge }
 
 fn Span.ticks(self) -> Tick { max(25 * @steps + @nudge, 0) }
 
-type LoopTrial { spans: [Span; 8], loop_beats: Fifth, answers: [(Span, Span, Fifth); 30] }
+type Choice = Int where 0 <= it < 10
+type LoopTrial { spans: [Span; 8], loop_beats: Fifth, answers: [(Choice, Span); 30] }
+
+// The time that an atrial signal usually takes to follow a ventricular event.
+const usual_wait = 100
 
 fn LoopTrial.settings(self) -> Settings {
   [upper, room, av_delay, pvarp, pvc_pvarp, window, vrp, pvab] =
     arrays.map(@spans, span => span.ticks())
   Settings {
-    lower_rate: 60_000 / (150 + upper + room),
+    lower_rate: 60_000 / (175 + upper + room),
     upper_rate: 60_000 / (100 + upper),
     av_delay: 1 + av_delay / 2,
     pvarp,
     vrp,
     blanking: 10,
     pvab: pvab / 2,
-    pvc_pvarp,
-    loop_beats: @loop_beats,
-    loop_window: 75 + window,
+    pvc_pvarp: 2 * pvc_pvarp,
+    loop_beats: (@loop_beats + 1) % 5,  // Small values are drawn most, and 0 would be off.
+    loop_window: usual_wait + 25 + window,
   }
 }
 
@@ -364,11 +412,12 @@ fn LoopTrial.modeled(self) -> List<Marker> {
     model.step(tick, pending)
     last = model.events.last() else continue
     if last.tick != tick or last.chamber != :ventricle { continue }
-    (echo, stray, choice) = @answers[beats % @answers.size]
+    (choice, span) = @answers[beats % @answers.size]
     beats += 1
-    pending = [(tick + 50 + echo.ticks(), :atrium)]
-    if choice == 3 { pending.push((tick + 1 + stray.ticks(), :atrium)) }
-    if choice == 4 { pending.push((tick + 1 + 2 * stray.ticks(), :ventricle)) }
+    wait = if choice is 4..=6 { usual_wait - 50 + span.ticks() } else { usual_wait }
+    pending = [(tick + wait, :atrium)]
+    if choice == 7 { pending.push((tick + 1 + span.ticks(), :atrium)) }
+    if choice == 8 { pending.push((tick + 1 + 2 * span.ticks(), :ventricle)) }
   }
 
   model.log
@@ -381,4 +430,10 @@ fn signals_in(markers: [Marker]) -> List<Signal> {
 test "agrees with the model when its beats are answered, as in a loop" (trial: LoopTrial) {
   expected = trial.modeled()
   expect markers_after(trial.settings(), signals_in(expected), loop_ticks) == expected
+}
+
+test "leaving out the blanked signals changes no test or break" (trial: LoopTrial) {
+  markers = markers_after(trial.settings(), signals_in(trial.modeled()), loop_ticks)
+  kept = markers.filter(marker => marker.kind != :blanked)
+  expect markers_after(trial.settings(), signals_in(kept), loop_ticks) == kept
 }

@@ -50,6 +50,7 @@ pub fn defence_note(defence: Defence, settings: Settings) -> Text {
   match defence {
     :early_beat => "early beat: pvarp is {pvarp} ms"
     :loop_test => "loop test: put off by {defences.test_delay} ms"
+    :loop_break => "loop break: pvarp is {pvarp} ms"
   }
 }
 
@@ -66,7 +67,11 @@ pub fn summary(findings: Findings, settings: Settings) -> Text {
     "Echoes followed  {totals.followed_echoes} of {totals.echoes}",
     "Runaway pacing   {if runaways.is_empty() { "none" } else { runaways.join("\n                 ") }}",
   ]
-  if settings.loop_beats > 0 { lines.push("Loop tests       {totals.loop_tests}") }
+  if settings.loop_beats > 0 {
+    lines.push("Loop tests       {totals.loop_tests}")
+    lines.push("Loop breaks      {totals.loop_breaks}")
+  }
+
   lines.join("\n") + "\n"
 }
 
