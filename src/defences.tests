@@ -3,6 +3,7 @@ import ./description
 import ./printouts
 import ./samples { Sample }
 import ./strip
+import ./sweep { Axis }
 
 test "a longer pvarp after an early beat blocks the echo that would start a runaway" {
   page = strip.draw(Sample.echo.heart(), Settings { pvc_pvarp: 400 }, 6000)
@@ -73,9 +74,11 @@ test "a runaway is tested, and then broken" {
     """
 }
 
+fn atrial_beats(ticks: [Tick]) -> Text { ticks.map(at => "extra atrium:6 at={at}").join("\n") }
+
 test "an uneven atrium is taken for a loop if its waits differ by 24 ms, and not by 25" {
-  beats = [300, 850, 1400, 2025, 2575, 3125, 3749, 4299, 4849].map(at => "extra atrium:6 at={at}")
-  heart = description.parse(unjoined(beats.join("\n")))
+  beats = atrial_beats([300, 850, 1400, 2025, 2575, 3125, 3749, 4299, 4849])
+  heart = description.parse(unjoined(beats))
   page = strip.draw(heart, Settings { loop_beats: 2, loop_window: 450 }, 6000)
   expect printouts.prose(page) == """
     lower-rate=60 upper-rate=120 av-delay=180 pvarp=300 vrp=250
@@ -92,4 +95,89 @@ test "an uneven atrium is taken for a loop if its waits differ by 24 ms, and not
     Loop tests       2
     Loop breaks      1
     """
+}
+
+const sweep_legend = """
+  R laps of runaway pacing   E echoes followed   I ignored beats   M missed captures
+  ok none of those   - not run, because the settings contradict each other
+  """
+
+test "a sweep shows what each defence does for a runaway" {
+  axes = [
+    Axis { setting: :pvc_pvarp, values: [0, 366, 367] },
+    Axis { setting: :loop_beats, values: [0, 2, 8] },
+  ]
+  expect sweep.draw(Sample.echo.heart(), Settings {}, axes, 12_000) == """
+    lower-rate=60 upper-rate=120 av-delay=180 pvarp=300 vrp=250
+    blanking=60 pvab=100 pavb=30 atrial-output=2500 ventricular-output=2500
+
+               loop-beats
+    pvc-pvarp  0           2      8
+    0          R14 E16     E4 B1  R9 E10 B1
+    366        R14 E16     E4 B1  R9 E10 B1
+    367        ok          ok     ok
+
+    {sweep_legend}
+    B loop breaks
+
+    Clean runs  3 of 9, each 12.000 s long
+
+    """
+}
+
+test "a blanked atrial beat doesn't keep a VS from being early" {
+  heart = description.parse(unjoined("{atrial_beats([1130, 1850])}\nextra ventricle:16 at=1500"))
+  axes = [
+    Axis { setting: :pvab, values: [130, 131] },
+    Axis { setting: :pvc_pvarp, values: [0, 400] },
+  ]
+  expect sweep.draw(heart, Settings {}, axes, 3000) == """
+    lower-rate=60 upper-rate=120 av-delay=180 pvarp=300 vrp=250
+    blanking=60 pavb=30 atrial-output=2500 ventricular-output=2500
+
+          pvc-pvarp
+    pvab  0          400
+    130   I1         I1
+    131   I1         I2
+
+    {sweep_legend}
+
+    Clean runs  0 of 4, each 3.000 s long
+
+    """
+}
+
+test "a loop is only broken if its returns are quick and the lower rate leaves room for a test" {
+  var heart = Sample.echo.heart()
+  heart.rhythms.clear()
+  heart.extra_beats[0].at = 100
+  axes = [
+    Axis { setting: :lower_rate, values: [60, 109, 110] },
+    Axis { setting: :loop_window, values: [315, 400] },
+  ]
+  expect sweep.draw(heart, Settings { loop_beats: 3 }, axes, 5000) == """
+    upper-rate=120 av-delay=180 pvarp=300 vrp=250 blanking=60
+    pvab=100 pavb=30 atrial-output=2500 ventricular-output=2500 loop-beats=3
+
+                loop-window
+    lower-rate  315          400
+    60          R8 E10       R4 E5 B1
+    109         R8 E10       E8 M1 B1
+    110         R8 E10       R8 E10
+
+    {sweep_legend}
+    B loop breaks
+
+    Clean runs  0 of 6, each 5.000 s long
+
+    """
+}
+
+test "a break alone keeps a run from being clean, and a test alone doesn't" {
+  heart = description.parse(unjoined(atrial_beats([300, 850, 1450])))
+  base = Settings { loop_window: 450 }
+  page = sweep.draw(heart, base, [Axis { setting: :loop_beats, values: [1, 2] }], 2000)
+  expect printouts.table_cells(page).map(cell => cell.text) == ["B1", "ok"]
+  expect page.contains("Clean runs  1 of 2,")
+  expect strip.draw(heart, Settings { ..base, loop_beats: 2 }, 2000).contains("Loop tests       1")
 }

@@ -49,6 +49,7 @@ test "each cell of a sweep says what the strip command says of its settings" wit
       12,
       5,
     ),
+    ("echo --seconds 7", "--vary loop-beats=0,1,3 --vary loop-window=315,400", 6, 3),
   )
   with_hearts(() => {
     page = run_command("sweep {run} {options}").stdout

@@ -48,6 +48,7 @@ pub fn cell_for(strip: Str) -> Text {
     ("E", count_after(strip, "Echoes followed")),
     ("I", count_after(strip, "Ignored beats")),
     ("M", count_after(strip, "Missed captures")),
+    ("B", if strip.contains("Loop breaks") { count_after(strip, "Loop breaks") } else { 0 }),
   ] {
     if count > 0 { faults.push("{letter}{count}") }
   }

@@ -51,7 +51,7 @@ fn combinations(base: Settings, axes: [Axis]) -> List<Settings> {
   all
 }
 
-type Outcome = not_run | clean | faulty(Text)
+type Outcome = not_run | clean | faulty(faults: Text, has_breaks: Bool)
 
 fn try_settings(heart: Heart, settings: Settings, ticks: Tick) -> Outcome {
   if settings.conflict() is not none { return :not_run }
@@ -65,16 +65,17 @@ fn outcome(found: Findings) -> Outcome {
     ("E", totals.followed_echoes),
     ("I", totals.ignored),
     ("M", totals.missed),
+    ("B", totals.loop_breaks),
   ]
   faults = counts.filter(((_, count)) => count > 0).map(((letter, count)) => "{letter}{count}")
-  if faults.is_empty() { :clean } else { :faulty(faults.join(" ")) }
+  if faults.is_empty() { :clean } else { :faulty(faults.join(" "), totals.loop_breaks > 0) }
 }
 
 fn Outcome.cell(self) -> Text {
   match self {
     :not_run => "-"
     :clean => "ok"
-    :faulty(faults) => faults
+    :faulty(faults, _) => faults
   }
 }
 
@@ -101,5 +102,7 @@ pub fn draw(heart: Heart, base: Settings, axes: [Axis], ticks: Tick) -> Text {
   runs = outcomes.count(result => result != :not_run)
   clean = outcomes.count(result => result == :clean)
   verdict = "Clean runs  {clean} of {runs}, each {report.seconds(ticks)} long"
-  "{report.settings_lines(base, fixed)}\n{unicode.format_table(rows, [])}\n{legend}\n\n{verdict}\n"
+  has_breaks = outcomes.any(result => result is :faulty(_, true))
+  key = if has_breaks { "{legend}\nB loop breaks" } else { legend }
+  "{report.settings_lines(base, fixed)}\n{unicode.format_table(rows, [])}\n{key}\n\n{verdict}\n"
 }
