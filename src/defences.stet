@@ -32,8 +32,8 @@ pub type LoopWatch =
   | idle                             // the last event leads to nothing
   | paced(pulse: Tick, count: Size)  // it was a VP, after this many quick returns in a row
   | returned(count: Size)            // it was a quick return
-  | test_due(wait: Int)              // it was the one that filled the count
-  | tested(pulse: Tick, wait: Int)   // it was the test pulse that this wait prompted
+  | test_due(wait: Tick)             // it was the one that filled the count
+  | tested(pulse: Tick, wait: Tick)  // it was the test pulse that this wait prompted
   | break_due                        // it was a quick return that moved with the test pulse
 
 // The defence that the coming VP will be, unless a VS comes first.
@@ -63,20 +63,27 @@ fn LoopWatch.after_pulse(self, now: Tick) -> LoopWatch {
 
 fn LoopWatch.after_return(self, now: Tick, settings: Settings) -> LoopWatch {
   match self {
-    :paced(pulse, count) if settings.loop_beats > 0 and now - pulse < settings.loop_window => {
+    :paced(pulse, count) if settings.loop_beats > 0 => {
+      wait = quick_wait(pulse, now, settings) else return :idle
       if count + 1 < settings.loop_beats { return :returned(count + 1) }
-      if has_room_for_test(now - pulse, settings) { :test_due(now - pulse) } else { :idle }
+      if has_room_for_test(wait, settings) { :test_due(wait) } else { :idle }
     }
-    // An echo moves with the pulse, so its wait stays the same. A sinus beat's gets shorter.
-    :tested(pulse, wait) if now - pulse < settings.loop_window => {
-      if (now - pulse - wait).abs() < tolerance { :break_due } else { :idle }
+    :tested(pulse, first_wait) => {
+      // An echo moves with the pulse, so its wait stays the same. A sinus beat's gets shorter.
+      wait = quick_wait(pulse, now, settings) else return :idle
+      if (wait - first_wait).abs() < tolerance { :break_due } else { :idle }
     }
     else => :idle
   }
 }
 
+// The wait of an AS that's the next event after this pulse, if it's a quick return.
+fn quick_wait(pulse: Tick, now: Tick, settings: Settings) -> Tick? {
+  if pulse <= now < pulse + settings.loop_window { now - pulse } else { none }
+}
+
 // Whether the pulse that follows a return with this wait can be put off, and not be late.
-fn has_room_for_test(wait: Int, settings: Settings) -> Bool {
+fn has_room_for_test(wait: Tick, settings: Settings) -> Bool {
   usual_interval = max(wait + settings.av_delay, settings.upper_interval())
   usual_interval + test_delay <= settings.lower_interval()
 }

@@ -1,5 +1,6 @@
 // A two-chamber (DDD) pacemaker. It knows nothing of the tissue: it's told when a tick has passed
 // and when a lead has picked up a signal, and it says when to pace.
+import ./defence_rules { agrees_with_log, has_atrial_signal, latest_event, obeys_defences }
 import ./defences { Defence, LoopWatch }
 import ./heart { Chamber, Tick }
 import ./settings { Settings }
@@ -34,6 +35,7 @@ pub type Pacemaker {
   claim obeys_lower_rate(@markers, @settings.lower_rate, @now + 1)
   claim obeys_blanking(@markers, @settings)
   claim is_timed_by_events(@markers, @settings, @now)
+  claim obeys_defences(@markers, @settings)
 
   // The ventricle has had an event, or the device was switched on, within the lower rate's
   // interval.
@@ -44,6 +46,9 @@ pub type Pacemaker {
   claim is_latest(@timers.atrial_event, @markers, :atrium, false, @now)
   claim is_latest(@timers.atrial_pulse, @markers, :atrium, true, @now)
   claim is_latest(@timers.ventricular_event, @markers, :ventricle, false, @now)
+  claim @timers.has_atrial_signal == has_atrial_signal(@markers)
+  claim agrees_with_log(@timers.loop_watch, @markers, @settings, @now)
+  claim @timers.agree_with(latest_event(@markers, 0), latest_event(@markers, 1))
 
 // Each pulse comes at least a minute divided by the rate after every earlier event in its chamber.
 pub spec fn obeys_upper_rate(markers: [Marker], rate: Int) -> Bool {
@@ -126,6 +131,18 @@ spec fn timers_after(markers: [Marker], settings: Settings) -> Timers {
       has_atrial_signal: true,
       loop_watch: timers.loop_watch.after(last, settings),
     }
+  }
+}
+
+// The timers that the last two events started are still theirs.
+spec fn Timers.agree_with(self, latest: Marker?, before: Marker?) -> Bool {
+  event = latest else return not @is_awaiting_ventricle and @ventricular_event is none
+  match event.chamber {
+    :atrium => @is_awaiting_ventricle
+      and @atrial_event == event.tick
+      and if before?.chamber == :ventricle { @ventricular_event == before?.tick }
+    :ventricle =>
+      not @is_awaiting_ventricle and @ventricular_event == event.tick and @defence == event.defence
   }
 }
 

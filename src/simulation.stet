@@ -1,4 +1,5 @@
 // Runs a heart and a pacemaker together, a tick at a time.
+import ./defence_rules { obeys_defences }
 import ./firing_log { obeys_recovery }
 import ./heart { Chamber, ExtraBeat, Heart, Tick }
 import ./pacemaker {
@@ -67,6 +68,7 @@ pub fn record(heart: Heart, settings: Settings, ticks: Tick, watch: fn(Tick, Tis
   claim obeys_lower_rate(result.markers(), settings.lower_rate, ticks)
   claim obeys_blanking(result.markers(), settings)
   claim is_timed_by_events(result.markers(), settings, max(ticks - 1, 0))
+  claim obeys_defences(result.markers(), settings)
   claim obeys_recovery(result.firings, heart.strands)
 
   var living = LivingHeart(heart), device = Pacemaker(settings)
