@@ -1,11 +1,12 @@
 # pacer
 
-Paces a simulated heart. You describe the heart as strands of excitable cells, and `pacer` steps the FitzHugh-Nagumo equations in each of them while a two-chamber (DDD) pacemaker senses, waits and stimulates. It shows missed captures, beats that the device ignores, and echoes that it turns into runaway pacing. It's for training, and says nothing about a real patient or device.
+Paces a simulated heart. You describe the heart as strands of excitable cells, and `pacer` steps the FitzHugh-Nagumo equations in each of them while a two-chamber (DDD) pacemaker senses, waits and stimulates. It shows missed captures, beats that the device ignores, and echoes that it turns into runaway pacing, and you can program its defences against those. It's for training, and says nothing about a real patient or device.
 
 Build it with `stet release -o out/pacer`.
 
     out/pacer strip hearts/echo.heart                    # 9 seconds, which end in a runaway
-    out/pacer strip hearts/echo.heart --set pvarp=400    # the cure
+    out/pacer strip hearts/echo.heart --set pvarp=400    # a blunt cure
+    out/pacer strip hearts/echo.heart --set loop-beats=4 # the device breaks the loop itself
     out/pacer strip hearts/early-beat.heart --seconds 6  # an ignored beat, and a missed capture
     out/pacer sweep hearts/echo.heart                    # av-delay against pvarp
     out/pacer sweep hearts/early-beat.heart --vary ventricular-output=500,2500 --vary pavb=10..40:10
@@ -52,6 +53,40 @@ A sweep runs the heart afresh for each combination of values. `R8 E10` means 8 l
     200       R8 E9   R8 E9   R8 E9   E1   ok   ok
     240       R7 E9   R7 E9   R7 E9   ok   ok   ok
 
+## Defending against loops
+A long `pvarp` blocks echoes, but it loses a fast atrium's beats too. Two defences lengthen it for one beat at a time. Both are off by default, and headings only list their settings when they've been changed.
+
+**Preventing a loop.** A `VS` is *early* if no `AP`, `AS` or `AR` has come since the last ventricular event. Its pvarp is `pvc-pvarp`, if that's longer. With `--set pvc-pvarp=400`, the runaway above never starts:
+
+              |3 s --------------------|4 s --------------------|5 s --------------------
+    A marker                 AS                   AR^         AP                      AS
+    V marker                     VP      VS                       VP
+      4.110 s  VS  early beat: pvarp is 400 ms
+      4.476 s  AR^  echo from the ventricle, blocked by a refractory period
+
+**Breaking a loop.** A *quick return* is an `AS` that's the next event after a `VP`, less than `loop-window` (400 ms) later. After `loop-beats` of them in a row, the device *tests* for a loop: it puts the next pulse off by 50 ms, and shortens that pulse's pvarp by as much. An echo moves with the pulse, and a sinus beat doesn't. So if another quick return follows, and its wait differs from the last by less than 25 ms, the pulse after it is a *break*, whose pvarp is `loop-window`. With `--set loop-beats=4`, the runaway ends after 5 laps:
+
+              |6 s --------------------|7 s --------------------|8 s --------------------
+    A marker             AS^           AS^          AR^         AP                      AS
+    V marker     VP            VP           VP                       VP
+    RUNAWAY   >>>>>>>>>>>>>>>>>>>>>>>>>>>>>>>
+      6.709 s  VP  loop test: put off by 50 ms
+      7.209 s  VP  loop break: pvarp is 400 ms
+      7.530 s  AR^  echo from the ventricle, blocked by a refractory period
+
+The strip's summary then counts the tests and the breaks. In a sweep, `B` counts the breaks, and a run with one isn't clean. This is `sweep hearts/echo.heart --vary pvc-pvarp=0,400 --vary loop-beats=0,2,4`:
+
+               loop-beats
+    pvc-pvarp  0           2      4
+    0          R8 E10      E4 B1  R5 E6 B1
+    400        ok          ok     ok
+
+The device goes by its own markers, and can't see which wave is an echo, so the defences have limits:
+- **An uneven atrium can be taken for a loop.** If it happens to slow down just at a test, the device gives a break, which can lose a real beat.
+- **A test near the upper rate can cost a beat.** The upper rate holds the next pulses back too, until an atrial beat falls in pvarp. An atrium that beats every 505 ms is followed perfectly by default, and loses beats with `loop-beats=4`.
+- A blocked echo is an `AR`, so a second ventricular beat straight after it isn't early, and can still start a loop.
+- There's no test if the lower rate leaves less than 50 ms for it, and a `VS` cancels a test or a break that hasn't come yet.
+
 ## Describing a heart
     atrium    atrium    cells=20 delay=4  recovery=220
     pathway   node      cells=20 delay=11 recovery=300
@@ -74,10 +109,13 @@ A sweep runs the heart afresh for each combination of values. `R8 E10` means 8 l
 A cell is `NAME:first`, `NAME:last` or `NAME:3`, counting from 1, in a strand that's described above it. `#` starts a comment. Crosstalk, far-field sensing and mode switching aren't modeled.
 
 ## What's proved
-These hold for any heart and any settings that are accepted, in the recorded run that the strip and the sweep both use. The strip's markers come from that run's log.
+These hold for any heart and any settings that are accepted, with the defences on or off, in the recorded run that the strip and the sweep both use. The strip's markers come from that run's log.
 - **The device never paces faster than its upper rate.** Every pulse comes at least a minute divided by that rate after each earlier pulse or sensed beat in the same chamber.
-- **A signal during a blanking period changes no timer.** A signal is marked as blanked exactly when it falls in one. Every pulse, every wait and every other marker is what the timers give when only pulses and sensed beats start them. That those timers keep the right AV delay and refractory periods is only tested.
+- **A signal during a blanking period changes no timer and no defence.** A signal is marked as blanked exactly when it falls in one. Every pulse, every wait and every other marker is what the timers give when only pulses and sensed beats start them. That those timers keep the right AV delay and ventricular refractory period is only tested.
 - **The ventricle is never left waiting.** From the start of the run to its end, it's paced or sensed within the lower rate's interval, rounded up to a whole tick. The pulse may not capture.
+- **Pvarp is only longer than its setting for the one beat that's early or a break.** After each ventricular event, an atrial signal that isn't blanked is refractory for just that event's pvarp, which is the setting or what its defence gives. A VS gets `pvc-pvarp` exactly if it's early and that's longer.
+- **Every break directly follows a test whose two waits agreed,** and every VP that follows such a test and its return is a break. It comes at its usual time.
+- **A VP is a test exactly if the count of quick returns has just reached `loop-beats` and the lower rate leaves room.** It comes 50 ms after its usual time. That a break ends a runaway is only tested.
 - **No cell fires twice within its strand's `recovery`,** whatever stimulates it or is joined to it. That a cell passes on just one wave for each firing, and none in between, is only tested.
 - **A pulse is called captured if its wave fired 5 cells in a row of the lead's strand, apart from the lead's own, and is otherwise called missed.** Working out which wave fired a cell is only tested.
 - **Every runaway that's found is 4 or more laps, end to end.** In each, the device sensed one ventricular pulse's wave in the atrium, and its next action was the next such pulse, sooner than the lower rate called for. This too rests on which wave fired a cell. That every runaway is found is only tested.
@@ -90,7 +128,8 @@ The proofs stop at the log and the findings, so they don't cover the totals or t
 - That a cell that hasn't recovered passes nothing across a join, even while it's still excited.
 - That an `extra` fires its cell if it has recovered, and otherwise changes nothing, on generated hearts.
 - Which wave fired a cell, with pulses of every strength. On generated hearts, each firing is traced back to its stimulus, and runs with and without a pulse are compared. In one strand, a pulse is raced against a beat. Where both charge a cell together, the credit is only checked at 2500 mV and for very weak pulses.
-- The AV delay and the refractory periods, against a separate model of the timers.
+- The AV delay and the ventricular refractory period, against a separate model of the timers and the defences.
+- That the defences prevent and break a runaway, on sample hearts, and their notes and counts.
 - That the tissue gets just the pulses in the log, and that the device hears every firing under a lead.
 - That each cell of a sweep agrees with the strip for its settings, in tables of up to three axes.
 - That a wave that could only come through a ventricle is marked as an echo, on generated hearts.

@@ -65,3 +65,10 @@ test "a pulse that's met on both sides in a ring hasn't spread, wherever the rin
   expect firings.count(firing => firing.wave.source == :pulse(:ventricle)) == 3
   expect misses(heart, settings, 501) == [some(:no_spread)]
 }
+
+test "a pulse that's too weak alone is captured if it's helped on and its own wave spreads" {
+  (beat, expected) = each(("", some(Miss.too_weak)), ("extra ventricle:first at=966", none))
+  var heart = Sample.early_beat.heart(beat)
+  heart.ventricular_lead.cell = 13
+  expect misses(heart, Settings { ventricular_output: 360, pavb: 200 }, 1100) == [expected]
+}

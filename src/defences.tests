@@ -97,6 +97,19 @@ test "an uneven atrium is taken for a loop if its waits differ by 24 ms, and not
     """
 }
 
+test "a test near the upper rate can cost a beat" {
+  heart = description.parse(unjoined("rhythm atrium:first every=505"))
+  expect strip.draw(heart, Settings {}, 4000).contains("Ignored beats    0\n")
+  expect strip.draw(heart, Settings { loop_beats: 4 }, 4000)
+    .contains("  3.554 s  AR?  ignored beat")
+}
+
+test "a blocked echo keeps a second beat from being early, so that one can start a runaway" {
+  heart = Sample.echo.heart("extra ventricle:last at=4700")
+  page = strip.draw(heart, Settings { pvc_pvarp: 400 }, 7500)
+  expect page.count("early beat") == 1 and page.contains("4 laps at 120/min, from 5.211 s")
+}
+
 const sweep_legend = """
   R laps of runaway pacing   E echoes followed   I ignored beats   M missed captures
   ok none of those   - not run, because the settings contradict each other

@@ -82,6 +82,11 @@ test "loops that take turns, or follow one another, are found separately" {
     == [(0, 100), (10, 90), (500, 540)]
 }
 
+test "a runaway's rate is in laps, even if other pulses come within them" {
+  turns = log_of(List.filled_by(8, lap => (500 * lap, 500 * lap + 1000)))
+  expect runaways(turns, 50).map(runaway => runaway.rate()) == [60.0, 60.0]
+}
+
 test "a runaway is found though each of its pulses first sets off one that leads nowhere" {
   // Both pathways are too slow to recover for the pulse that the quick one's echo sets off.
   two_ways = """
