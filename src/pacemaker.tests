@@ -1,5 +1,3 @@
-import arrays
-
 type Signal = (Tick, Chamber)
 
 fn markers_after(settings: Settings, signals: [Signal], ticks: Tick) -> List<Marker> {
@@ -389,7 +387,7 @@ const usual_wait = 100
 
 fn LoopTrial.settings(self) -> Settings {
   [upper, room, av_delay, pvarp, pvc_pvarp, window, vrp, pvab] =
-    arrays.map(@spans, span => span.ticks())
+    @spans.map(span => span.ticks()) else panic("there are eight spans")
   Settings {
     lower_rate: 60_000 / (175 + upper + room),
     upper_rate: 60_000 / (100 + upper),
