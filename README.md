@@ -113,7 +113,7 @@ These hold for any heart and any settings that are accepted, with the defences o
 - **The device never paces faster than its upper rate.** Every pulse comes at least a minute divided by that rate after each earlier pulse or sensed beat in the same chamber.
 - **A signal during a blanking period changes no timer and no defence.** A signal is marked as blanked exactly when it falls in one. Every pulse, every wait and every other marker is what the timers give when only pulses and sensed beats start them. That those timers keep the right AV delay and ventricular refractory period is only tested.
 - **The ventricle is never left waiting.** From the start of the run to its end, it's paced or sensed within the lower rate's interval, rounded up to a whole tick. The pulse may not capture.
-- **Pvarp is only longer than its setting for the one beat that's early or a break.** After each ventricular event, an atrial signal that isn't blanked is refractory for just that event's pvarp, which is the setting or what its defence gives. A VS gets `pvc-pvarp` exactly if it's early and that's longer.
+- **Pvarp is only longer than its setting for the one beat that's early or a break.** From each ventricular event until the next event, an atrial signal that isn't blanked is refractory for just that event's pvarp, which is the setting or what its defence gives. A VS gets `pvc-pvarp` exactly if it's early and that's longer.
 - **Every break directly follows a test whose two waits agreed,** and every VP that follows such a test and its return is a break. It comes at its usual time.
 - **A VP is a test exactly if the count of quick returns has just reached `loop-beats` and the lower rate leaves room.** It comes 50 ms after its usual time. That a break ends a runaway is only tested.
 - **No cell fires twice within its strand's `recovery`,** whatever stimulates it or is joined to it. That a cell passes on just one wave for each firing, and none in between, is only tested.
