@@ -1,18 +1,20 @@
 # Notes
 
 ## Open questions
-None.
+1. **What should happen when `ncap` leaves less than 30 ms before the lower rate's ventricular pulse?** The ticket has the atrial pulse wait, and then an AV delay of at least 30 ms, which would make the ventricle late and break rule 4. So for now that atrial pulse is left out, with no note, and the ventricle is paced on time. That keeps rules 4, 10 and 11. Is that what's wanted, and should a strip point it out?
 
 ## What must always hold
 1. The device never paces faster than its upper rate, in either chamber, whatever its defences do.
 2. A signal during a blanking period has no effect on any timer, or on the defences.
 3. A pulse counts as captured only if its own wave actually spreads.
-4. The device's timers count whole ticks, and it never leaves the ventricle waiting for longer than its lower rate allows, even for a loop test.
+4. The device's timers count whole ticks, and it never leaves the ventricle waiting for longer than its lower rate allows, even for a loop test or `ncap`.
 5. A cell that has fired can't pass on another wave until it has had time to recover.
 6. The device is only blamed for a runaway that the echoes of its own pulses keep going.
 7. A sweep says the same about a setting as that setting's strip does.
 8. Pvarp is only ever longer than its setting for the one beat that's early or a break.
 9. Every break directly follows a test whose two waits agreed.
+10. No atrial pulse comes less than `ncap` after an AR.
+11. No ventricular pulse comes less than 30 ms after an atrial pulse that `ncap` put off.
 
 ## Other rules
 ### What counts as a finding
@@ -33,14 +35,21 @@ None.
 - A VS that comes before a test or break pulse cancels it. Only pulses that were given are noted and counted.
 - Each ventricular event's pvarp replaces the one before, even if that had longer to run. No defence changes a blanking period.
 - A defence's note comes after any other note on its marker, and shows the same symbol, such as `VP!`.
-- Headings list `pvc-pvarp`, `loop-beats` and `loop-window` last, and only when they aren't at their defaults. A strip's summary counts tests and breaks when `loop-beats` is above 0.
+- Headings list `pvc-pvarp`, `loop-beats`, `loop-window` and `ncap` last, and only when they aren't at their defaults. A strip's summary counts tests and breaks when `loop-beats` is above 0.
 - A run with a break isn't clean, but a test alone doesn't spoil one. A sweep's legend only explains `B` if a cell has one.
+
+### Non-competitive atrial pacing
+- An atrial pulse that falls due less than `ncap` (0 is off) after the latest AR waits until then, even if a ventricular event has come in between. Every AR counts, even the response to the lead's own pulse, which a strip doesn't show. A blanked signal doesn't.
+- An AS or a VS that comes while the pulse waits is handled as usual, and cancels it.
+- The ventricular pulse keeps its time, so the AV delay is shortened. If less than 30 ms would be left, the atrial pulse is left out, and the next beat's is timed afresh. With an `av-delay` of 30 or less, that goes for every pulse that would have to wait.
+- A pulse that `ncap` put off gets a note, which counts from when it was otherwise due, upper rate included. One that the upper rate holds back for at least as long isn't put off by `ncap`, so it has no note, and its AV delay may be less than 30 ms.
+- A pulse that's put off or left out isn't counted in a summary or a sweep as a fault.
 
 ### The timers, the tissue and the command
 - A rate becomes whole ticks by rounding its interval up, so 130 a minute is 462 ms.
 - The upper rate is counted from the chamber's last pulse or sensed beat. A pulse that would break it is put off, and not dropped. If an atrial pulse is put off, the AV delay is cut short so that the ventricle's isn't late.
 - A period of N ms covers the tick of the event that starts it and the N - 1 after it.
-- The atrium is also refractory from its own event until the ventricle's. A signal in a refractory period resets no timer, though an AR keeps the next VS from being early.
+- The atrium is also refractory from its own event until the ventricle's. A signal in a refractory period resets no timer, though an AR starts `ncap`, and keeps the next VS from being early.
 - The device is switched on at 0 s with no blanking or refractory period running, and its first ventricular pulse is due one lower-rate interval later. A `rhythm` first fires after one wait.
 - Within a tick, a pulse comes first, then a ventricular signal, and then an atrial one.
 - A cell has had time to recover when its strand's whole `recovery` has passed since it fired. Until then nothing can fire it, not even a pulse.
