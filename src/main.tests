@@ -75,6 +75,7 @@ test "bad input is explained, and exits with 2" with scenarios {
     ("strip echo --set pvrap=1", "there's no setting pvrap (`pacer settings` lists them)"),
     ("strip echo --set pvarp=-1", "pvarp has to be 0 or more"),
     ("strip echo --set loop-beats=-1", "loop-beats has to be 0 or more"),
+    ("strip echo --set ncap=-1", "ncap has to be 0 or more"),
     ("strip echo --set pvarp=9000000000000000000", "pvarp is too large to count"),
     ("strip echo --set upper-rate=0", "upper-rate has to be from 1 to 60000"),
     ("strip echo --set upper-rate=59", "lower-rate is above upper-rate"),
@@ -103,8 +104,9 @@ test "what the libraries refuse also exits with 2" with scenarios {
 test "every setting is listed" with scenarios {
   with_hearts(() => {
     lines = run_command("settings").stdout.lines().map(line => line.words().list().join(" "))
-    expect lines.size == 14
+    expect lines.size == 15
     expect lines[4] == "pvarp 300 ms 0 or more atrial refractory period after a ventricular event"
+    expect lines[14].starts_with("ncap 0 ms 0 or more ")
   })
 }
 

@@ -5,7 +5,10 @@ import ./defences { Defence, LoopWatch }
 import ./heart { Chamber, Tick }
 import ./settings { Settings }
 
-// An *event* is a pulse or a sensed signal. Only events start timers.
+// The atrium needs this long to empty after a pulse that ncap has put off.
+const min_av_delay = 30
+
+// An *event* is a pulse or a sensed signal. Only events start timers, but an AR starts ncap.
 pub type Kind = paced | sensed | refractory | blanked
 
 // One entry in the device's log, which is what a strip's marker channel shows.
@@ -17,6 +20,7 @@ pub fn Marker.is_event(self) -> Bool { @kind is :paced | :sensed }
 type Timers {
   atrial_event: Tick? = none,
   atrial_pulse: Tick? = none,
+  refractory_atrial_signal: Tick? = none,
   ventricular_event: Tick? = none,
   is_awaiting_ventricle: Bool = false,
   has_atrial_signal: Bool = false,  // An AP, AS or AR has come since the ventricular event.
@@ -85,10 +89,10 @@ pub spec fn obeys_blanking(markers: [Marker], settings: Settings) -> Bool {
   }
 }
 
-// All that the device did up to `now` is what its timers say, when they're started by events alone:
-// each pulse was due, none that was due is missing, and each signal and defence was judged by those
-// timers. So a blanked signal has no effect on anything after it, and a refractory one can only
-// keep a VS from being early.
+// All that the device did up to `now` is what its timers say, when they're started by events alone,
+// and ncap by an AR: each pulse was due, none that was due is missing, and each signal and defence
+// was judged by those timers. So a blanked signal has no effect on anything after it, and a
+// refractory one can only start ncap and keep a VS from being early.
 pub spec fn is_timed_by_events(markers: [Marker], settings: Settings, now: Tick) -> Bool {
   last = markers.last() else return has_no_pulse_due(Timers {}, settings, 0, now)
   earlier = markers[..markers.size - 1]
@@ -114,7 +118,11 @@ spec fn timers_after(markers: [Marker], settings: Settings) -> Timers {
   timers = timers_after(markers[..markers.size - 1], settings)
   match (last.kind, last.chamber) {
     (:blanked, _) | (:refractory, :ventricle) => timers
-    (:refractory, :atrium) => Timers { ..timers, has_atrial_signal: true }
+    (:refractory, :atrium) => Timers {
+      ..timers,
+      refractory_atrial_signal: last.tick,
+      has_atrial_signal: true,
+    }
     (_, :ventricle) => Timers {
       ..timers,
       ventricular_event: last.tick,
@@ -241,9 +249,19 @@ fn Timers.due_pulse(self, settings: Settings, now: Tick) -> Chamber? {
     return :ventricle
   }
 
-  if waited < settings.lower_interval() - settings.av_delay { return none }
-  if is_running(@atrial_event, settings.upper_interval(), now) { return none }
+  due = @atrial_due(settings)
+  if now < due or is_running(@refractory_atrial_signal, settings.ncap, now) { return none }
+
+  // The ventricle's pulse can't be late, so one that ncap has put off too close to it is left out.
+  if now > due and settings.lower_interval() - waited < min_av_delay { return none }
   :atrium
+}
+
+// When the next atrial pulse is due, if ncap doesn't put it off.
+fn Timers.atrial_due(self, settings: Settings) -> Int {
+  escape = (@ventricular_event else 0) + settings.lower_interval() - settings.av_delay
+  previous = @atrial_event else return escape
+  max(escape, previous + settings.upper_interval())
 }
 
 fn Timers.judge(self, chamber: Chamber, settings: Settings, now: Tick) -> Kind {
@@ -280,6 +298,7 @@ fn Timers.defence_at(self, chamber: Chamber, kind: Kind, settings: Settings) -> 
 fn Timers.mark(edit self, chamber: Chamber, kind: Kind, settings: Settings, now: Tick) -> Marker {
   marker = Marker { tick: now, chamber, kind, defence: @defence_at(chamber, kind, settings) }
   if chamber == :atrium and kind != :blanked { @has_atrial_signal = true }
+  if chamber == :atrium and kind == :refractory { @refractory_atrial_signal = now }
   if marker.is_event() { @restart(marker, settings) }
   marker
 }

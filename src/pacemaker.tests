@@ -175,13 +175,68 @@ test "signals that aren't events don't disturb a test or a break" {
     == "AR1200 AS1320 AR1400 VP1550(loop_test) Vb1560 Ab1600 AR1700 VR1710 AS1870 VP2050(loop_break)"
 }
 
+test "an atrial pulse waits for ncap after the latest AR, and the ventricle's keeps its time" {
+  (signals, expected) = each(
+    (atrial([1220]), "AR1220 AP1820 VP2000"),
+    (atrial([1221]), "AR1221 AP1821 VP2000"),
+    (atrial([1230, 1290]), "AR1230 AR1290 AP1890 VP2000"),
+  )
+  expect after_first_beat(signals, 2000, Settings { ncap: 600 }) == expected
+}
+
+test "ncap runs on through a ventricular event" {
+  expect channel([(900, :atrium)], 2000, Settings { ncap: 1000 })
+    == "AP820 AR900 VP1000 AP1900 VP2000"
+  expect channel([(900, :atrium), (950, :ventricle)], 2000, Settings { ncap: 1000 })
+    == "AP820 AR900 VS950 AP1900 VP1950"
+}
+
+test "a blanked signal or a VR doesn't start ncap" {
+  expect after_first_beat([(1099, :atrium), (1200, :ventricle)], 2000, Settings { ncap: 750 })
+    == "Ab1099 VR1200 AP1820 VP2000"
+}
+
+test "while a pulse waits for ncap, an AS or a VS cancels it, and an AR makes it wait longer" {
+  (signal, pvarp, expected) = each(
+    ((1830, Chamber.atrium), 830, "AS1830 VP2000"),
+    ((1830, Chamber.ventricle), 830, "VS1830"),
+    ((1830, Chamber.atrium), 831, "AR1830 AP1930 VP2000"),
+  )
+  expect after_first_beat([(1750, :atrium), signal], 2000, Settings { ncap: 100, pvarp })
+    == "AR1750 {expected}"
+}
+
+test "a pulse that ncap would leave less than 30 ms before the ventricle's is left out" {
+  (ncap, expected) = each(
+    (770, "AP1970 VP2000 AP2820 VP3000"),
+    (771, "VP2000 AP2820 VP3000"),
+    (800, "VP2000 AP2820 VP3000"),
+    (801, "VP2000 AP2820 VP3000"),
+    (1700, "VP2000 AP2900 VP3000"),
+    (1 << 56, "VP2000 VP3000"),
+  )
+  expect after_first_beat(atrial([1200]), 3000, Settings { ncap }) == "AR1200 {expected}"
+}
+
+test "an av-delay below 30 ms is kept, unless ncap would put the pulse off" {
+  (ncap, expected) = each((780, "AP1980 VP2000"), (781, "VP2000"))
+  expect channel(atrial([1200]), 2000, Settings { av_delay: 20, ncap })
+    == "AP980 VP1000 AR1200 {expected}"
+}
+
+test "the upper rate can still leave less than 30 ms, if ncap adds nothing to its wait" {
+  (ncap, expected) = each((300, "AP600 VP620"), (301, "VP620"))
+  signals: [Signal] = [(100, :atrium), (120, :ventricle), (300, :atrium)]
+  expect channel(signals, 620, Settings { lower_rate: 120, ncap }) == "AS100 VS120 AR300 {expected}"
+}
+
 // Short periods and gaps, so that generated signals often land on the edges of each.
 type Short = Int where 0 <= it <= 12
 type Quick = Int where 2000 <= it <= 20_000
-type Trial { rates: (Quick, Quick), periods: [Short; 7], gaps: List<(Short, Chamber)> }
+type Trial { rates: (Quick, Quick), periods: [Short; 8], gaps: List<(Short, Chamber)> }
 
 fn Trial.settings(self) -> Settings {
-  [av_delay, pvarp, vrp, blanking, pvab, pavb, pvc_pvarp] = @periods
+  [av_delay, pvarp, vrp, blanking, pvab, pavb, pvc_pvarp, ncap] = @periods
   lower_rate = min(@rates.0, @rates.1)
   Settings {
     lower_rate,
@@ -193,6 +248,7 @@ fn Trial.settings(self) -> Settings {
     pvab,
     pavb,
     pvc_pvarp,
+    ncap,
   }
 }
 
@@ -209,8 +265,8 @@ fn Trial.signals(self) -> List<Signal> {
 test "leaving out the blanked and refractory signals changes nothing that the device does" (
   trial: Trial,
 ) {
-  // With pvc-pvarp on, an AR decides whether a VS is early.
-  settings = Settings { ..trial.settings(), pvc_pvarp: 0 }
+  // With pvc-pvarp on, an AR decides whether a VS is early, and with ncap on, when an AP comes.
+  settings = Settings { ..trial.settings(), pvc_pvarp: 0, ncap: 0 }
   events = markers_after(settings, trial.signals(), 400).filter(marker => marker.is_event())
   sensed: List<Signal> =
     events.filter(event => event.kind == :sensed).map(event => (event.tick, event.chamber))
@@ -233,6 +289,8 @@ type Countdowns {
   ventricular_deaf: Int = 0,
   atrial_refractory: Int = 0,
   ventricular_refractory: Int = 0,
+  ncap: Int = 0,
+  held: Int = 0,  // For how many ticks ncap has held back a pulse that's due.
 }
 
 fn ticks_for(rate: Int) -> Int { (60_000 + rate - 1) / rate }
@@ -246,11 +304,19 @@ fn Countdowns.tick(edit self, settings: Settings) -> Chamber? {
   @ventricular_deaf -= 1
   @atrial_refractory -= 1
   @ventricular_refractory -= 1
+  @ncap -= 1
   if @escape == 0 or (@av is some(left) and left <= 0 and @ventricular_limit <= 0) {
     return :ventricle
   }
 
-  if @av is none and @escape <= settings.av_delay and @atrial_limit <= 0 { :atrium } else { none }
+  is_due = @av is none and @escape <= settings.av_delay and @atrial_limit <= 0
+  if not is_due { return none }
+  if @ncap > 0 {
+    @held += 1
+    return none
+  }
+
+  if @held == 0 or @escape >= 30 { :atrium } else { none }
 }
 
 fn Countdowns.judge(self, chamber: Chamber) -> Kind {
@@ -263,7 +329,9 @@ fn Countdowns.judge(self, chamber: Chamber) -> Kind {
 }
 
 fn Countdowns.load(edit self, marker: Marker, settings: Settings) {
+  if marker.label() == "AR" { @ncap = settings.ncap }
   if marker.kind is :blanked | :refractory { return }
+  @held = 0
   if marker.chamber == :atrium {
     @av = settings.av_delay
     @atrial_limit = ticks_for(settings.upper_rate)
@@ -434,4 +502,40 @@ test "leaving out the blanked signals changes no test or break" (trial: LoopTria
   markers = markers_after(trial.settings(), signals_in(trial.modeled()), loop_ticks)
   kept = markers.filter(marker => marker.kind != :blanked)
   expect markers_after(trial.settings(), signals_in(kept), loop_ticks) == kept
+}
+
+// The trials above seldom leave room for a pulse that's put off. Here the AV delay is often long
+// enough, and most signals fall in pvarp.
+type NcapTrial { spans: [Span; 5], gaps: [(Span, Choice); 40] }
+
+fn NcapTrial.settings(self) -> Settings {
+  [room, av_delay, pvarp, ncap, pvab] =
+    @spans.map(span => span.ticks()) else panic("there are five spans")
+  Settings {
+    lower_rate: 300,
+    upper_rate: 60_000 / (200 - room),
+    av_delay: 130 - av_delay,
+    pvarp: 50 + pvarp,
+    vrp: 50,
+    blanking: 10,
+    pvab: pvab / 2,
+    ncap: 55 + ncap,
+  }
+}
+
+fn NcapTrial.signals(self) -> List<Signal> {
+  var signals = List<Signal>(), at = 0
+  for (gap, choice) in @gaps {
+    at += 25 + 2 * gap.ticks()
+    signals.push((at, if choice < 8 { :atrium } else { :ventricle }))
+  }
+
+  signals
+}
+
+test "agrees with the model when ncap puts pulses off and leaves them out" (trial: NcapTrial) {
+  signals = trial.signals()
+  var model = Model(trial.settings())
+  for tick in 1..=loop_ticks { model.step(tick, signals) }
+  expect markers_after(trial.settings(), signals, loop_ticks) == model.log
 }

@@ -23,6 +23,7 @@ pub data Settings {
   pvc_pvarp: Tick = 0,
   loop_beats: Size = 0,
   loop_window: Tick = 400,
+  ncap: Tick = 0,
 }
 
 pub table Setting    | unit: Str | meaning: Str {
@@ -39,9 +40,10 @@ pub table Setting    | unit: Str | meaning: Str {
   pvc_pvarp          | "ms"      | "pvarp after an early ventricular beat, if that's longer"
   loop_beats         | "beats"   | "quick returns in a row that prompt a loop test, or 0 for off"
   loop_window        | "ms"      | "an AS sooner than this after a VP is a quick return"
+  ncap               | "ms"      | "no atrial pulse comes sooner than this after an AR, or 0 for off"
 }
 
-pub fn Setting.is_defence(self) -> Bool { self is :pvc_pvarp | :loop_beats | :loop_window }
+pub fn Setting.is_defence(self) -> Bool { self is :pvc_pvarp | :loop_beats | :loop_window | :ncap }
 
 // The name as it's typed on the command line.
 pub fn Setting.label(self) -> Text { @name.replace("_", "-") }
@@ -55,7 +57,7 @@ pub fn Setting.range(self) -> Text {
     :lower_rate | :upper_rate => "from 1 to {ticks_per_minute}"
     :av_delay => "1 or more"
     :pvarp | :vrp | :blanking | :pvab | :pavb => "0 or more"
-    :pvc_pvarp | :loop_beats | :loop_window => "0 or more"
+    :pvc_pvarp | :loop_beats | :loop_window | :ncap => "0 or more"
     :atrial_output | :ventricular_output => "from 0 to {max_millivolts}"
   }
 }
@@ -75,6 +77,7 @@ pub fn Settings.get(self, setting: Setting) -> Int {
     :pvc_pvarp => @pvc_pvarp
     :loop_beats => @loop_beats
     :loop_window => @loop_window
+    :ncap => @ncap
   }
 }
 
@@ -100,6 +103,7 @@ pub fn Settings.changed(self, setting: Setting, value: Int) -> Settings? {
     :pvc_pvarp => Settings { ..self, pvc_pvarp: try Tick.of(value) }
     :loop_beats => Settings { ..self, loop_beats: try Size.of(value) }
     :loop_window => Settings { ..self, loop_window: try Tick.of(value) }
+    :ncap => Settings { ..self, ncap: try Tick.of(value) }
   }
 }
 
@@ -153,6 +157,7 @@ test "a setting takes the values at the ends of its range, and none beyond" {
     (Setting.pvc_pvarp, 0, -1),
     (Setting.loop_beats, 0, -1),
     (Setting.loop_window, 0, -1),
+    (Setting.ncap, 0, -1),
   )
   expect Settings {}.changed(setting, last)?.get(setting) == last
   expect Settings {}.changed(setting, beyond) is none
