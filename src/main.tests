@@ -50,6 +50,12 @@ test "each cell of a sweep says what the strip command says of its settings" wit
       5,
     ),
     ("echo --seconds 7", "--vary loop-beats=0,1,3 --vary loop-window=315,400", 6, 3),
+    (
+      "echo --seconds 6",
+      "--set lower-rate=80 --set av-delay=220 --set pvarp=400 --vary ncap=0,300",
+      2,
+      2,
+    ),
   )
   with_hearts(() => {
     page = run_command("sweep {run} {options}").stdout

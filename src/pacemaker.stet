@@ -12,7 +12,13 @@ const min_av_delay = 30
 pub type Kind = paced | sensed | refractory | blanked
 
 // One entry in the device's log, which is what a strip's marker channel shows.
-pub data Marker { tick: Tick, chamber: Chamber, kind: Kind, defence: Defence? = none }
+pub data Marker {
+  tick: Tick,
+  chamber: Chamber,
+  kind: Kind,
+  defence: Defence? = none,
+  ncap_delay: Tick = 0,  // How much later than it was otherwise due an atrial pulse came.
+}
 
 pub fn Marker.is_event(self) -> Bool { @kind is :paced | :sensed }
 
@@ -296,7 +302,9 @@ fn Timers.defence_at(self, chamber: Chamber, kind: Kind, settings: Settings) -> 
 
 // Takes account of a pulse or a signal, and returns its marker.
 fn Timers.mark(edit self, chamber: Chamber, kind: Kind, settings: Settings, now: Tick) -> Marker {
-  marker = Marker { tick: now, chamber, kind, defence: @defence_at(chamber, kind, settings) }
+  defence = @defence_at(chamber, kind, settings)
+  ncap_delay = if chamber == :atrium and kind == :paced { now - @atrial_due(settings) } else { 0 }
+  marker = Marker { tick: now, chamber, kind, defence, ncap_delay }
   if chamber == :atrium and kind != :blanked { @has_atrial_signal = true }
   if chamber == :atrium and kind == :refractory { @refractory_atrial_signal = now }
   if marker.is_event() { @restart(marker, settings) }

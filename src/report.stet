@@ -54,6 +54,8 @@ pub fn defence_note(defence: Defence, settings: Settings) -> Text {
   }
 }
 
+pub fn ncap_note(delay: Tick) -> Text { "ncap: put off by {delay} ms" }
+
 fn period(marker: Marker) -> Str {
   if marker.kind == :blanked { "a blanking period" } else { "a refractory period" }
 }

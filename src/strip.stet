@@ -67,6 +67,10 @@ fn draw_panel(panel: Panel, drawn: Traces, found: Findings, settings: Settings) 
     if annotation.marker.defence is some(defence) {
       text.add(note_line(annotation, report.defence_note(defence, settings)))
     }
+
+    if annotation.marker.ncap_delay > 0 {
+      text.add(note_line(annotation, report.ncap_note(annotation.marker.ncap_delay)))
+    }
   }
 
   text

@@ -1,0 +1,177 @@
+// These tests put whole hearts under ncap. pacemaker.tests tries the device on its own.
+import ./description
+import ./heart { Heart, Tick }
+import ./printouts
+import ./samples { Sample }
+import ./settings { Settings }
+import ./simulation
+import ./strip
+import ./sweep { Axis }
+
+// With these, the atrium is due to be paced 195 ms after the echo in echo.heart.
+const competing = Settings { lower_rate: 80, av_delay: 220 }
+
+// The pulses and sensed beats from tick `from` on.
+fn events(heart: Heart, settings: Settings, from: Tick, ticks: Tick) -> Text {
+  markers =
+    simulation.record(heart, settings, ticks, (_, _) => {}).entries.map(entry => entry.marker)
+  shown = markers.filter(marker => marker.is_event() and marker.tick >= from)
+  shown.map(marker => "{marker.label()}{marker.tick}").join(" ")
+}
+
+test "a pulse that waits after a blocked echo captures, and there's no runaway" {
+  settings = Settings { ..competing, pvc_pvarp: 400, ncap: 300 }
+  expect printouts.prose(strip.draw(Sample.echo.heart(), settings, 6000)) == """
+    lower-rate=80 upper-rate=120 av-delay=220 pvarp=300 vrp=250
+    blanking=60 pvab=100 pavb=30 atrial-output=2500 ventricular-output=2500
+    pvc-pvarp=400 ncap=300
+      4.105 s  VS  early beat: pvarp is 400 ms
+      4.440 s  AR^  echo from the ventricle, blocked by a refractory period
+      4.740 s  AP  ncap: put off by 105 ms
+    Missed captures  0 of 14
+    Ignored beats    0
+    Echoes followed  0 of 1
+    Runaway pacing   none
+    """
+  expect events(Sample.echo.heart(), settings, 4000, 5000) == "VS4105 AP4740 VP4855"
+  expect events(Sample.echo.heart(), Settings { ..settings, ncap: 0 }, 4000, 5000)
+    == "VS4105 AP4635 VP4855"
+}
+
+test "a pulse that doesn't wait long enough misses, and ncap's note comes last" {
+  settings = Settings { ..competing, pvarp: 400, loop_window: 450, ncap: 200 }
+  expect printouts.prose(strip.draw(Sample.echo.heart(), settings, 5000)) == """
+    lower-rate=80 upper-rate=120 av-delay=220 pvarp=400 vrp=250
+    blanking=60 pvab=100 pavb=30 atrial-output=2500 ventricular-output=2500
+    loop-window=450 ncap=200
+      4.440 s  AR^  echo from the ventricle, blocked by a refractory period
+      4.640 s  AP!  missed capture: the cell under the lead hadn't recovered
+      4.640 s  AP!  ncap: put off by 5 ms
+    Missed captures  1 of 12
+    Ignored beats    0
+    Echoes followed  0 of 1
+    Runaway pacing   none
+    """
+}
+
+test "ncap keeps both defences from being undone, and doesn't spoil a clean run" {
+  axes = [
+    Axis { setting: :pvc_pvarp, values: [0, 400] },
+    Axis { setting: :ncap, values: [0, 200, 300] },
+  ]
+  expect sweep.draw(Sample.echo.heart(), Settings { ..competing, loop_beats: 4 }, axes, 12_000)
+    == """
+      lower-rate=80 upper-rate=120 av-delay=220 pvarp=300 vrp=250
+      blanking=60 pvab=100 pavb=30 atrial-output=2500 ventricular-output=2500
+      loop-beats=4
+
+                 ncap
+      pvc-pvarp  0              200            300
+      0          R10 E12 M2 B2  R10 E12 M2 B2  R5 E6 B1
+      400        R10 E10 M3 B2  R10 E10 M3 B2  ok
+
+      R laps of runaway pacing   E echoes followed   I ignored beats   M missed captures
+      ok none of those   - not run, because the settings contradict each other
+      B loop breaks
+
+      Clean runs  1 of 6, each 12.000 s long
+
+      """
+}
+
+// Two chambers with nothing between them, which beat under their leads at these ticks.
+fn beating(atrial: [Tick], ventricular: [Tick]) -> Heart {
+  beats =
+    atrial.map(at => "extra atrium:6 at={at}") + ventricular.map(at => "extra ventricle:16 at={at}")
+  description.parse("""
+    atrium atrium cells=20 delay=4 recovery=150
+    ventricle ventricle cells=20 delay=3 recovery=280
+    {beats.join("\n")}
+    lead atrium:6
+    lead ventricle:16
+    """)
+}
+
+const brisk = Settings { lower_rate: 100, ncap: 300 }
+const brisk_heading = """
+  lower-rate=100 upper-rate=120 av-delay=180 pvarp=300 vrp=250
+  blanking=60 pvab=100 pavb=30 atrial-output=2500 ventricular-output=2500
+  """
+
+const ignored = "AR?  ignored beat: the atrium beat during a refractory period"
+
+test "a pulse that's due just as ncap ends has no note, and one that's due a tick sooner has" {
+  expect printouts.prose(strip.draw(beating([720, 1321, 2040], []), brisk, 3000)) == """
+    {brisk_heading}
+    ncap=300
+      0.720 s  {ignored}
+      1.321 s  {ignored}
+      1.621 s  AP  ncap: put off by 1 ms
+      2.040 s  {ignored}
+      2.340 s  AP  ncap: put off by 120 ms
+    Missed captures  0 of 9
+    Ignored beats    3
+    Echoes followed  0 of 0
+    Runaway pacing   none
+    """
+}
+
+test "a waiting pulse that an AS or a VS cancels has no note" {
+  heart = beating([800, 1050, 2050], [2300])
+  expect printouts.prose(strip.draw(heart, brisk, 3000)) == """
+    {brisk_heading}
+    ncap=300
+      0.800 s  {ignored}
+      2.050 s  {ignored}
+    Missed captures  0 of 7
+    Ignored beats    2
+    Echoes followed  0 of 0
+    Runaway pacing   none
+    """
+  expect events(heart, brisk, 0, 3000)
+    == "AP420 VP600 AS1050 VP1200 AP1620 VP1800 VS2300 AP2720 VP2900"
+}
+
+test "a note counts from when the upper rate would have let the pulse come" {
+  expect printouts.prose(strip.draw(beating([100, 360, 1425, 1585], [120]), brisk, 3000)) == """
+    {brisk_heading}
+    ncap=300
+      0.360 s  {ignored}
+      0.660 s  AP  ncap: put off by 60 ms
+      1.425 s  {ignored}
+      1.585 s  {ignored}
+      1.885 s  AP  ncap: put off by 145 ms
+    Missed captures  0 of 9
+    Ignored beats    3
+    Echoes followed  0 of 0
+    Runaway pacing   none
+    """
+}
+
+test "an AR before a ventricular pulse puts off the atrial pulse after it" {
+  expect printouts.prose(strip.draw(beating([590], []), Settings { ..brisk, ncap: 500 }, 2000))
+    == """
+      {brisk_heading}
+      ncap=500
+        0.590 s  {ignored}
+        1.090 s  AP  ncap: put off by 70 ms
+      Missed captures  0 of 6
+      Ignored beats    1
+      Echoes followed  0 of 0
+      Runaway pacing   none
+      """
+}
+
+test "a pulse that's left out has no note, and isn't a missed capture" {
+  heart = beating([871], [])
+  expect printouts.prose(strip.draw(heart, brisk, 2000)) == """
+    {brisk_heading}
+    ncap=300
+      0.871 s  {ignored}
+    Missed captures  0 of 5
+    Ignored beats    1
+    Echoes followed  0 of 0
+    Runaway pacing   none
+    """
+  expect events(heart, brisk, 0, 2000) == "AP420 VP600 VP1200 AP1620 VP1800"
+}
