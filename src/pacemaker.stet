@@ -3,6 +3,7 @@
 import ./defence_rules { agrees_with_log, has_atrial_signal, latest_event, obeys_defences }
 import ./defences { Defence, LoopWatch }
 import ./heart { Chamber, Tick }
+import ./ncap_rules { lets_atrium_empty, obeys_ncap, spares_atrium }
 import ./settings { Settings }
 
 // The atrium needs this long to empty after a pulse that ncap has put off.
@@ -46,6 +47,9 @@ pub type Pacemaker {
   claim obeys_blanking(@markers, @settings)
   claim is_timed_by_events(@markers, @settings, @now)
   claim obeys_defences(@markers, @settings)
+  claim spares_atrium(@markers, @settings.ncap)
+  claim lets_atrium_empty(@markers)
+  claim obeys_ncap(@markers, @settings)
 
   // The ventricle has had an event, or the device was switched on, within the lower rate's
   // interval.
@@ -59,6 +63,38 @@ pub type Pacemaker {
   claim @timers.has_atrial_signal == has_atrial_signal(@markers)
   claim agrees_with_log(@timers.loop_watch, @markers, @settings, @now)
   claim @timers.agree_with(latest_event(@markers, 0), latest_event(@markers, 1))
+  claim @timers.atrial_event == ncap_rules.latest_event_in(@markers, :atrium)
+  claim @timers.ventricular_event == ncap_rules.latest_event_in(@markers, :ventricle)
+  claim @timers.refractory_atrial_signal == ncap_rules.latest_refractory_atrial(@markers)
+
+  // The ncap timer has started by now, and no AR has come since.
+  claim (@timers.refractory_atrial_signal else 0) <= @now
+  claim every marker in @markers {
+    if ncap_rules.is_refractory_atrial(marker) {
+      @timers.refractory_atrial_signal is some(tick) and marker.tick <= tick
+    }
+  }
+
+  // An atrial pulse that there's room for is still to come.
+  claim if not @timers.is_awaiting_ventricle and ncap_rules.has_room(@markers, @settings) {
+    @now < ncap_rules.first_chance(@markers, @settings)
+  }
+
+  // After an atrial pulse, the AV delay doesn't end before the lower rate's interval does.
+  claim if latest_event(@markers, 0) is some(event)
+      and event.chamber == :atrium
+      and event.kind == :paced {
+        event.tick + @settings.av_delay >= ncap_rules.deadline(@markers, @settings)
+      }
+
+  // Neither of those can end within 30 ms of a pulse that was put off.
+  claim every marker in @markers {
+    if marker.ncap_delay > 0 {
+      starts(marker, :atrium, true)
+        and @settings.av_delay > 30
+        and marker.tick + 30 <= ncap_rules.deadline(@markers, @settings)
+    }
+  }
 
 // Each pulse comes at least a minute divided by the rate after every earlier event in its chamber.
 pub spec fn obeys_upper_rate(markers: [Marker], rate: Int) -> Bool {

@@ -2,6 +2,7 @@
 import ./defence_rules { obeys_defences }
 import ./firing_log { obeys_recovery }
 import ./heart { Chamber, ExtraBeat, Heart, Tick }
+import ./ncap_rules { lets_atrium_empty, obeys_ncap, spares_atrium }
 import ./pacemaker {
   Marker, Pacemaker, is_timed_by_events, obeys_blanking, obeys_lower_rate, obeys_upper_rate,
 }
@@ -69,6 +70,9 @@ pub fn record(heart: Heart, settings: Settings, ticks: Tick, watch: fn(Tick, Tis
   claim obeys_blanking(result.markers(), settings)
   claim is_timed_by_events(result.markers(), settings, max(ticks - 1, 0))
   claim obeys_defences(result.markers(), settings)
+  claim spares_atrium(result.markers(), settings.ncap)
+  claim lets_atrium_empty(result.markers())
+  claim obeys_ncap(result.markers(), settings)
   claim obeys_recovery(result.firings, heart.strands)
 
   var living = LivingHeart(heart), device = Pacemaker(settings)
