@@ -87,6 +87,30 @@ The device goes by its own markers, and can't see which wave is an echo, so the 
 - A blocked echo is an `AR`, so a second ventricular beat straight after it isn't early, and can still start a loop.
 - There's no test if the lower rate leaves less than 50 ms for it, and a `VS` cancels a test or a break that hasn't come yet.
 
+## Not pacing an atrium that has just beaten
+A blocked echo has still fired the atrium, so a pulse soon after it misses, and that can undo either defence. Try
+
+    out/pacer strip hearts/echo.heart --set lower-rate=80 --set av-delay=220 --set pvc-pvarp=400
+
+The echo at 4.440 s is blocked, but the atrial pulse 195 ms later misses, and the runaway starts after all.
+
+With *non-competitive atrial pacing*, the device gives no atrial pulse less than `ncap` after the latest `AR`, even if a ventricular event has come in between. A pulse that falls due sooner waits, and an `AS` or a `VS` in the meantime cancels it. The AV delay is shortened to make up the time. `ncap` is 0 by default, which is off. Add `--set ncap=300`, and the `AP` captures, the `VP` comes at 4.855 s as before, and there's no runaway:
+
+              |3 s --------------------|4 s --------------------|5 s --------------------
+    A marker               AP                     AR^    AP              AP
+    V marker  VP                VP       VS                 VP                 VP
+      4.105 s  VS  early beat: pvarp is 400 ms
+      4.440 s  AR^  echo from the ventricle, blocked by a refractory period
+      4.740 s  AP  ncap: put off by 105 ms
+
+A pulse that's put off doesn't spoil a clean run.
+
+**Too long an `ncap` loses the pulse.** The atrium needs 30 ms to empty after a pulse that was put off, and the ventricle is never paced later than the lower rate allows. If there isn't room for both, the atrial pulse is left out, with no note. The `VP` then comes alone, and its echo can start a loop. This is the same example as a sweep, with `--vary ncap=0,300,385,386`:
+
+    ncap
+    0         300  385  386
+    R7 E8 M1  ok   ok   R7 E8
+
 ## Describing a heart
     atrium    atrium    cells=20 delay=4  recovery=220
     pathway   node      cells=20 delay=11 recovery=300
@@ -109,13 +133,15 @@ The device goes by its own markers, and can't see which wave is an echo, so the 
 A cell is `NAME:first`, `NAME:last` or `NAME:3`, counting from 1, in a strand that's described above it. `#` starts a comment. Crosstalk, far-field sensing and mode switching aren't modeled.
 
 ## What's proved
-These hold for any heart and any settings that are accepted, with the defences on or off, in the recorded run that the strip and the sweep both use. The strip's markers come from that run's log.
+These hold for any heart and any settings that are accepted, with the defences and `ncap` on or off, in the recorded run that the strip and the sweep both use. The strip's markers come from that run's log.
 - **The device never paces faster than its upper rate.** Every pulse comes at least a minute divided by that rate after each earlier pulse or sensed beat in the same chamber.
-- **A signal during a blanking period changes no timer and no defence.** A signal is marked as blanked exactly when it falls in one. Every pulse, every wait and every other marker is what the timers give when only pulses and sensed beats start them. That those timers keep the right AV delay and ventricular refractory period is only tested.
+- **A signal during a blanking period changes no timer and no defence.** A signal is marked as blanked exactly when it falls in one. Every pulse, every wait and every other marker is what the timers give when only pulses and sensed beats start them, and an `AR` starts `ncap`. That those timers keep the right AV delay and ventricular refractory period is only tested.
 - **The ventricle is never left waiting.** From the start of the run to its end, it's paced or sensed within the lower rate's interval, rounded up to a whole tick. The pulse may not capture.
 - **Pvarp is only longer than its setting for the one beat that's early or a break.** From each ventricular event until the next event, an atrial signal that isn't blanked is refractory for just that event's pvarp, which is the setting or what its defence gives. A VS gets `pvc-pvarp` exactly if it's early and that's longer.
 - **Every break directly follows a test whose two waits agreed,** and every VP that follows such a test and its return is a break. It comes at its usual time.
 - **A VP is a test exactly if the count of quick returns has just reached `loop-beats` and the lower rate leaves room.** It comes 50 ms after its usual time. That a break ends a runaway is only tested.
+- **No atrial pulse comes less than `ncap` after an `AR`.** Each comes at the first tick at which it's due and `ncap` has passed, and the log says how much later that is than it was otherwise due. A `VP` only comes with no atrial event before it if `ncap` or the upper rate left no room for an atrial pulse.
+- **No ventricular pulse comes less than 30 ms after an atrial pulse that `ncap` put off.** A `VP` that's the next event after an `AP` comes just when the lower rate calls for it, however late the `AP` was.
 - **No cell fires twice within its strand's `recovery`,** whatever stimulates it or is joined to it. That a cell passes on just one wave for each firing, and none in between, is only tested.
 - **A pulse is called captured if its wave fired 5 cells in a row of the lead's strand, apart from the lead's own, and is otherwise called missed.** Working out which wave fired a cell is only tested.
 - **Every runaway that's found is 4 or more laps, end to end.** In each, the device sensed one ventricular pulse's wave in the atrium, and its next action was the next such pulse, sooner than the lower rate called for. This too rests on which wave fired a cell. That every runaway is found is only tested.
@@ -130,6 +156,7 @@ The proofs stop at the log and the findings, so they don't cover the totals or t
 - Which wave fired a cell, with pulses of every strength. On generated hearts, each firing is traced back to its stimulus, and runs with and without a pulse are compared. In one strand, a pulse is raced against a beat. Where both charge a cell together, the credit is only checked at 2500 mV and for very weak pulses.
 - The AV delay and the ventricular refractory period, against a separate model of the timers and the defences.
 - That the defences prevent and break a runaway, on sample hearts, and their notes and counts.
+- That `ncap` lets a pulse capture and keeps a runaway from starting, on sample hearts, and its notes.
 - That the tissue gets just the pulses in the log, and that the device hears every firing under a lead.
 - That each cell of a sweep agrees with the strip for its settings, in tables of up to three axes.
 - That a wave that could only come through a ventricle is marked as an echo, on generated hearts.

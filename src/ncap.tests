@@ -79,6 +79,12 @@ test "ncap keeps both defences from being undone, and doesn't spoil a clean run"
       """
 }
 
+test "too long an ncap leaves the pulse out, and the runaway starts after all" {
+  axes = [Axis { setting: :ncap, values: [0, 300, 385, 386] }]
+  page = sweep.draw(Sample.echo.heart(), Settings { ..competing, pvc_pvarp: 400 }, axes, 9000)
+  expect printouts.table_cells(page).map(cell => cell.text) == ["R7 E8 M1", "ok", "ok", "R7 E8"]
+}
+
 // Two chambers with nothing between them, which beat under their leads at these ticks.
 fn beating(atrial: [Tick], ventricular: [Tick]) -> Heart {
   beats =
@@ -160,6 +166,11 @@ test "an AR before a ventricular pulse puts off the atrial pulse after it" {
       Echoes followed  0 of 0
       Runaway pacing   none
       """
+}
+
+test "the response to the lead's own pulse starts ncap, if it isn't blanked" {
+  (blanking, expected) = each((60, "AP1020 VP1200"), (0, "AP1120 VP1200"))
+  expect events(beating([], []), Settings { ..brisk, blanking, ncap: 700 }, 1000, 1300) == expected
 }
 
 test "a pulse that's left out has no note, and isn't a missed capture" {

@@ -505,7 +505,7 @@ test "leaving out the blanked signals changes no test or break" (trial: LoopTria
   expect markers_after(trial.settings(), signals_in(kept), loop_ticks) == kept
 }
 
-// The trials above seldom leave room for a pulse that's put off. Here the AV delay is often long
+// The trials above never leave room for a pulse that's put off. Here the AV delay is often long
 // enough, and most signals fall in pvarp.
 type NcapTrial { spans: [Span; 5], gaps: [(Span, Choice); 40] }
 
