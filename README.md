@@ -133,20 +133,20 @@ A pulse that's put off doesn't spoil a clean run.
 A cell is `NAME:first`, `NAME:last` or `NAME:3`, counting from 1, in a strand that's described above it. `#` starts a comment. Crosstalk, far-field sensing and mode switching aren't modeled.
 
 ## What's proved
-These hold for any heart and any settings that are accepted, with the defences and `ncap` on or off, in the recorded run that the strip and the sweep both use. The strip's markers come from that run's log.
-- **The device never paces faster than its upper rate.** Every pulse comes at least a minute divided by that rate after each earlier pulse or sensed beat in the same chamber.
-- **A signal during a blanking period changes no timer and no defence.** A signal is marked as blanked exactly when it falls in one. Every pulse, every wait and every other marker is what the timers give when only pulses and sensed beats start them, and an `AR` starts `ncap`. That those timers keep the right AV delay and ventricular refractory period is only tested.
+These hold for any heart and any settings that are accepted, with the defences and `ncap` on or off. They're about the log of a run, from which both the strip and the sweep are made.
+- **The device never paces faster than its upper rate.** Every pulse comes at least a minute divided by that rate after each earlier pulse, `AS` or `VS` in the same chamber. A beat that the device ignores doesn't count, so a pulse can come soon after one.
+- **A signal during a blanking period changes no timer and no defence.** A signal is marked as blanked exactly when it falls in one, and the device goes on as if it had never come.
 - **The ventricle is never left waiting.** From the start of the run to its end, it's paced or sensed within the lower rate's interval, rounded up to a whole tick. The pulse may not capture.
-- **Pvarp is only longer than its setting for the one beat that's early or a break.** From each ventricular event until the next event, an atrial signal that isn't blanked is refractory for just that event's pvarp, which is the setting or what its defence gives. A VS gets `pvc-pvarp` exactly if it's early and that's longer.
-- **Every break directly follows a test whose two waits agreed,** and every VP that follows such a test and its return is a break. It comes at its usual time.
-- **A VP is a test exactly if the count of quick returns has just reached `loop-beats` and the lower rate leaves room.** It comes 50 ms after its usual time. That a break ends a runaway is only tested.
-- **No atrial pulse comes less than `ncap` after an `AR`.** Each comes at the first tick at which it's due and `ncap` has passed, and the log says how much later that is than it was otherwise due. A `VP` only comes with no atrial event before it if `ncap` or the upper rate left no room for an atrial pulse.
-- **No ventricular pulse comes less than 30 ms after an atrial pulse that `ncap` put off.** A `VP` that's the next event after an `AP` comes just when the lower rate calls for it, however late the `AP` was.
+- **Pvarp is only longer than its setting for the one beat that's early or a break.** Each ventricular event's pvarp lasts just as long as the setting or that event's defence says, unless another event comes first. A `VS` gets `pvc-pvarp` exactly if it's early and that's longer.
+- **A `VP` is a test exactly if the count of quick returns has just reached `loop-beats` and the lower rate leaves room.** It comes 50 ms after its usual time.
+- **A `VP` is a break exactly if it directly follows a test whose two waits agreed.** It comes at its usual time. That a break ends a runaway is only tested.
+- **No atrial pulse comes less than `ncap` after an `AR`.** One that's given has waited no longer than it had to, and the log says how long.
+- **No ventricular pulse comes less than 30 ms after an atrial pulse that `ncap` put off.** Nor does a late `AP` make its `VP` late. An `AP` is left out only if `ncap` or the upper rate leaves no room for it, but that can happen on every beat, so nothing guarantees that the atrium is paced.
 - **No cell fires twice within its strand's `recovery`,** whatever stimulates it or is joined to it. That a cell passes on just one wave for each firing, and none in between, is only tested.
-- **A pulse is called captured if its wave fired 5 cells in a row of the lead's strand, apart from the lead's own, and is otherwise called missed.** Working out which wave fired a cell is only tested.
-- **Every runaway that's found is 4 or more laps, end to end.** In each, the device sensed one ventricular pulse's wave in the atrium, and its next action was the next such pulse, sooner than the lower rate called for. This too rests on which wave fired a cell. That every runaway is found is only tested.
+- **A pulse is called captured if its wave fired 5 cells in a row of the lead's strand, apart from the lead's own, and is otherwise called missed.**
+- **Every runaway that's found is 4 or more laps, end to end.** In each lap, the device sensed a `VP`'s wave in the atrium, and answered with the next `VP`, sooner than the lower rate called for. That every runaway is found is only tested.
 
-The proofs stop at the log and the findings, so they don't cover the totals or the printed text. Nor do they rule out a panic: indexes and sums are checked as the program runs.
+The last two rest on which wave fired each cell, and working that out is only tested. So are the usual AV delay after an `AS`, the ventricular refractory period, which beats are called echoes or ignored, the totals and the printed text. The proofs don't rule out a panic: indexes and sums are checked as the program runs.
 
 ## What's only tested
 - The tissue: that it stays stable, that a wave's speed is within 15% of `delay`, and that a second wave passes at 130% of `recovery`, in a uniform strand with a `recovery` of up to 600.
