@@ -1,10 +1,14 @@
 // These tests tell the loops that the heart would keep going by itself from the device's runaways.
-import ./heart { Heart, Tick }
+import ./heart { ExtraBeat, Heart, Rhythm, Site, Tick }
 import ./printouts
+import ./report
+import ./runaway
 import ./samples { Sample }
 import ./settings { Settings }
+import ./simulation { Recording }
 import ./strip
 import ./sweep { Axis }
+import ./tissue { Tissue, Wave }
 
 const followed = "AS^  echo from the ventricle, taken for an atrial beat"
 const own_loop = "VP  the heart would keep this loop going by itself"
@@ -42,4 +46,94 @@ test "the same loop is the device's if the node is too tired to carry it" {
   tired.strands[1].recovery = 700
   expect cells(tired, Axis { setting: :av_delay, values: [120, 180] }, 9000)
     == ["R17 E17", "R15 E16"]
+}
+
+// Runs the heart from its start with the recorded pulses up to `last` and no others, and counts the
+// times that the last one's wave reaches the atrial lead as an echo in 4 seconds.
+fn unaided_echoes(heart: Heart, recording: Recording, last: Tick) -> Int {
+  pulses = recording.entries
+    .map(entry => entry.marker)
+    .filter(marker => marker.kind == :paced and marker.tick <= last)
+  var tissue = Tissue(heart.strands, heart.joins), quiet_since = heart.rhythms.map(_ => 0)
+  for now in 0..last + 4000 {
+    for pulse in pulses {
+      if pulse.tick != now { continue }
+      wave = Wave { source: :pulse(pulse.chamber), started: now }
+      tissue.stimulate(heart.lead(pulse.chamber), recording.settings.output(pulse.chamber), wave)
+    }
+
+    for index, rhythm in heart.rhythms {
+      if now != quiet_since[index] + rhythm.interval { continue }
+      tissue.beat(rhythm.site, Wave { source: :rhythm, started: now })
+      quiet_since[index] = now
+    }
+
+    for beat in heart.extra_beats {
+      if beat.at == now {
+        tissue.beat(beat.site, Wave { source: :extra_beat, started: now })
+      }
+    }
+
+    for firing in tissue.advance(now) {
+      for index, rhythm in heart.rhythms {
+        if firing.site == rhythm.site { quiet_since[index] = now }
+      }
+    }
+  }
+
+  echo = Wave { source: :pulse(:ventricle), started: last, has_reached_ventricle: true }
+  tissue.log.firings.count(firing => firing.site == heart.atrial_lead and firing.wave == echo)
+}
+
+type Step = Int where 0 <= it <= 9
+type Tenths = Int where 0 <= it <= 80
+
+// A variant of own.heart. Its loop may be slow, its node tired, and other beats may get in the way.
+type Circuit {
+  back: Step,
+  tiredness: Step,
+  earliness: Step,
+  sinus: Step?,
+  beats: [(Bool, Tenths)?; 2],
+  length: Step,
+}
+
+fn Circuit.heart(self) -> Heart {
+  var heart = Sample.own.heart()
+  heart.strands[1].recovery = 300 + 50 * @tiredness
+  heart.strands[3].cells = 28 + 6 * @back
+  heart.joins[3].from.cell = heart.strands[3].cells - 1
+  if @sinus is some(step) {
+    heart.rhythms.push(Rhythm { site: Site { strand: 0, cell: 0 }, interval: 1500 - 100 * step })
+  }
+
+  for beat in @beats {
+    (is_atrial, tenths) = beat else continue
+    site = Site { strand: if is_atrial { 0 } else { 2 }, cell: 10 }
+    heart.extra_beats.push(ExtraBeat { site, at: 2000 + 100 * tenths })
+  }
+
+  heart
+}
+
+test "a loop is the device's exactly if it wouldn't echo 4 times without it" (circuit: Circuit) {
+  set_time_limit(120s)
+  heart = circuit.heart()
+  settings = Settings { lower_rate: 40, av_delay: 180 - 8 * circuit.earliness }
+  ticks = 5000 + 400 * circuit.length
+  recording = simulation.record(heart, settings, ticks, (_, _) => {})
+  var notes = List<Text>(), spans = List<Text>()
+  for found in runaway.runaways(recording.entries, settings.lower_rate) {
+    fourth = found.laps[3].to
+    if unaided_echoes(heart, recording, fourth) >= 4 {
+      notes.push("{report.seconds(fourth)}  {own_loop}")
+    } else {
+      spans.push("{report.seconds(found.start())} to {report.seconds(found.end())}")
+    }
+  }
+
+  page = strip.draw(heart, settings, ticks)
+  expect page.count("going by itself") == notes.size and notes.all(note => page.contains(note))
+  expect page.count(" laps at ") == spans.size and spans.all(span => page.contains(span))
+  expect page.contains("RUNAWAY") == not spans.is_empty()
 }
