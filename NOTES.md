@@ -9,7 +9,7 @@
 3. A pulse counts as captured only if its own wave actually spreads.
 4. The device's timers count whole ticks, and it never leaves the ventricle waiting for longer than its lower rate allows, even for a loop test or `ncap`.
 5. A cell that has fired can't pass on another wave until it has had time to recover.
-6. The device is only blamed for a runaway that the echoes of its own pulses keep going.
+6. The device is only blamed for a runaway that the echoes of its own pulses set off. A loop that's the heart's own, by the rule in README.md, is never blamed on it, and every other runaway is.
 7. A sweep says the same about a setting as that setting's strip does.
 8. Pvarp is only ever longer than its setting for the one beat that's early or a break.
 9. Every break directly follows a test whose two waits agreed.
@@ -25,6 +25,8 @@
 - A *runaway* is 4 or more laps, in each of which a ventricular pulse's echo sets off the pulse that starts the next. Other beats may come in between. A pulse that the lower rate would have given at the same tick doesn't count.
 - A runaway's rate is in laps a minute, even if other pulses come within a lap.
 - If one pulse's echoes set off several, its runaway goes on with the one that lasts longest.
+- The 4 seconds that decide whether a loop is the heart's own are the pulse's tick and the 3,999 after it. The heart's rhythms and extra beats go on in them.
+- A followed echo has no note while a runaway is going on, unless it's in a lap of the heart's own loop.
 
 ### The defences
 - The device decides from its own markers alone. An *event* is a pulse or a sensed beat.

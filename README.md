@@ -7,6 +7,7 @@ Build it with `stet release -o out/pacer`.
     out/pacer strip hearts/echo.heart                    # 9 seconds, which end in a runaway
     out/pacer strip hearts/echo.heart --set pvarp=400    # a blunt cure
     out/pacer strip hearts/echo.heart --set loop-beats=4 # the device breaks the loop itself
+    out/pacer strip hearts/own.heart                     # a loop that isn't the device's fault
     out/pacer strip hearts/early-beat.heart --seconds 6  # an ignored beat, and a missed capture
     out/pacer sweep hearts/echo.heart                    # av-delay against pvarp
     out/pacer sweep hearts/early-beat.heart --vary ventricular-output=500,2500 --vary pavb=10..40:10
@@ -52,6 +53,18 @@ A sweep runs the heart afresh for each combination of values. `R8 E10` means 8 l
     160       R8 E10  R8 E10  R8 E10  E1   ok   ok
     200       R8 E9   R8 E9   R8 E9   E1   ok   ok
     240       R7 E9   R7 E9   R7 E9   ok   ok   ok
+
+## A loop that's the heart's own
+In own.heart, a beat goes down one pathway and back up another, round and round. The device follows each echo, so it looks like a runaway, but the heart would race on without it.
+
+To tell them apart, `pacer` takes the pulse that completes a runaway's fourth lap, and supposes that the device gave no pulse after it. If that pulse's wave would still reach the atrial lead as an echo 4 times in the next 4 seconds, even past the run's end, the loop is the heart's own. It then gets no `RUNAWAY` row, no place among the summary's runaways, and no `R`. Its echoes are noted and counted like any others, and that pulse gets a note:
+
+      2.486 s  VP  the heart would keep this loop going by itself
+
+The rule has limits:
+- **A slow loop is still blamed on the device,** if its laps take more than about a second. So is one that another beat happens to stop before the fourth echo, or one that the heart keeps going with some other wave than that pulse's.
+- **A loop is only judged once.** One that would stop after 4 echoes is the heart's own however long the device keeps it going, and one that the heart only takes over later is the device's.
+- **`ok` doesn't mean that the heart is calm.** A loop is only looked at if the device follows it for 4 laps. With `pvarp=400`, own.heart races on with every echo blocked, and a sweep says `ok`.
 
 ## Defending against loops
 A long `pvarp` blocks echoes, but it loses a fast atrium's beats too. Two defences lengthen it for one beat at a time. Both are off by default, and headings only list their settings when they've been changed.
@@ -144,7 +157,7 @@ These hold for any heart and any settings that are accepted, with the defences a
 - **No ventricular pulse comes less than 30 ms after an atrial pulse that `ncap` put off.** Nor does a late `AP` make its `VP` late. An `AP` is left out only if `ncap` or the upper rate leaves no room for it, but that can happen on every beat, so nothing guarantees that the atrium is paced.
 - **No cell fires twice within its strand's `recovery`,** whatever stimulates it or is joined to it. That a cell passes on just one wave for each firing, and none in between, is only tested.
 - **A pulse is called captured if its wave fired 5 cells in a row of the lead's strand, apart from the lead's own, and is otherwise called missed.**
-- **Every runaway that's found is 4 or more laps, end to end.** In each lap, the device sensed a `VP`'s wave in the atrium, and answered with the next `VP`, sooner than the lower rate called for. That every runaway is found is only tested.
+- **Every runaway that's found is 4 or more laps, end to end.** In each lap, the device sensed a `VP`'s wave in the atrium, and answered with the next `VP`, sooner than the lower rate called for. That every runaway is found is only tested, and so is whether a loop is the heart's own.
 
 The last two rest on which wave fired each cell, and working that out is only tested. So are the usual AV delay after an `AS`, the ventricular refractory period, which beats are called echoes or ignored, the totals and the printed text. The proofs don't rule out a panic: indexes and sums are checked as the program runs.
 
@@ -161,4 +174,5 @@ The last two rest on which wave fired each cell, and working that out is only te
 - That each cell of a sweep agrees with the strip for its settings, in tables of up to three axes.
 - That a wave that could only come through a ventricle is marked as an echo, on generated hearts.
 - That each loop of 4 or more laps is found at its full length, however its pulses branch, on generated logs.
+- That a loop is called the heart's own exactly when the rule says so, against a model that runs the heart again from its start, on generated variants of own.heart.
 - Ignored beats, the reason for a miss, reading descriptions, and the drawing.

@@ -1,9 +1,13 @@
 // Works out what each of the device's markers really was, and what went wrong in a run.
 import ./capture { Miss, has_spread }
-import ./heart { Heart, Tick }
+import ./heart { Heart, Tick, ticks_per_second }
 import ./pacemaker { Marker }
 import ./runaway { Runaway, is_runaway }
 import ./simulation { Entry, Recording }
+
+// A loop is the heart's own if it would echo this often, in this long, with no more pulses.
+const own_loop_echoes = 4
+const own_loop_ticks = 4 * ticks_per_second
 
 pub type Meaning =
   | captured       // a pulse whose wave spread
@@ -16,7 +20,12 @@ pub type Meaning =
 
 pub data Annotation { marker: Marker, meaning: Meaning }
 
-pub data Findings { annotations: List<Annotation>, runaways: List<Runaway> }
+pub data Findings {
+  annotations: List<Annotation>,
+  runaways: List<Runaway>,        // the loops that the device is blamed for
+  own_pulses: Set<Tick> = Set(),  // the deciding pulse of each loop that's the heart's own
+  own_echoes: Set<Tick> = Set(),  // the echo in each lap of those loops
+}
 
 pub fn find(recording: Recording, heart: Heart) -> Findings {
   claim result.annotations.map(annotation => annotation.marker)
@@ -25,6 +34,9 @@ pub fn find(recording: Recording, heart: Heart) -> Findings {
   claim every found in result.runaways {
     is_runaway(found, recording.entries, recording.settings.lower_rate)
   }
+
+  // A loop that's called the heart's own isn't blamed on the device.
+  claim every found in result.runaways { not result.own_pulses.has(found.laps[3].to) }
 
   responses = capture.responses(recording.firings, heart)
   var annotations = List<Annotation>()
@@ -40,10 +52,21 @@ pub fn find(recording: Recording, heart: Heart) -> Findings {
     annotations.push(Annotation { marker: entry.marker, meaning })
   }
 
+  loops = runaway.runaways(recording.entries, recording.settings.lower_rate)
+  own_pulses = self_sustaining(loops.map(found => found.deciding_pulse()), recording, heart)
+  own_loops = loops.filter(found => own_pulses.has(found.deciding_pulse()))
   Findings {
     annotations,
-    runaways: runaway.runaways(recording.entries, recording.settings.lower_rate),
+    runaways: loops.filter(found => not own_pulses.has(found.deciding_pulse())),
+    own_pulses,
+    own_echoes: Set.of(own_loops.flat_map(found => found.laps.map(lap => lap.echo))),
   }
+}
+
+// Those of the pulses whose waves the heart would keep going by itself.
+fn self_sustaining(pulses: [Tick], recording: Recording, heart: Heart) -> Set<Tick> {
+  echoes = recording.unaided_echoes(heart, Set.of(pulses), own_loop_ticks)
+  Set.of(pulses.filter(pulse => echoes[pulse] >= own_loop_echoes))
 }
 
 // A pulse is called captured if its wave spread, and missed if it didn't. Nothing else is either.

@@ -60,3 +60,10 @@ pub fn FiringLog.add(edit self, firing: Firing) {
   @latest[firing.site.strand][firing.site.cell] = firing.tick
   @firings.push(firing)
 }
+
+// Empties the list of firings. Each cell's recovery time still runs from its latest one.
+pub fn FiringLog.forget(edit self) {
+  claim @strands == old @strands and @latest == old @latest
+
+  @firings.clear()
+}

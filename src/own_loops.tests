@@ -17,6 +17,13 @@ fn cells(heart: Heart, axis: Axis, ticks: Tick) -> List<Text> {
   printouts.table_cells(sweep.draw(heart, Settings {}, [axis], ticks)).map(cell => cell.text)
 }
 
+fn with_way_back(length: Size) -> Heart {
+  var heart = Sample.own.heart()
+  heart.strands[3].cells = length
+  heart.joins[3].from.cell = length - 1
+  heart
+}
+
 test "the heart's own loop gets a note, and its echoes are like any others" {
   page = strip.draw(Sample.own.heart(), Settings {}, 3000)
   expect printouts.prose(page) == """
@@ -46,6 +53,26 @@ test "the same loop is the device's if the node is too tired to carry it" {
   tired.strands[1].recovery = 700
   expect cells(tired, Axis { setting: :av_delay, values: [120, 180] }, 9000)
     == ["R17 E17", "R15 E16"]
+}
+
+// Whose the loop is, by the strip of a run that has just one.
+fn verdict(heart: Heart, settings: Settings, ticks: Tick) -> Str {
+  page = strip.draw(heart, settings, ticks)
+  expect page.contains(own_loop) != page.contains(" laps at ")
+  if page.contains(own_loop) { "heart" } else { "device" }
+}
+
+test "it takes 4 echoes, which a beat after the run's end can still prevent" {
+  (at, expected) = each((4100, "device"), (4200, "heart"))
+  expect verdict(Sample.own.heart("extra v:10 at={at}"), Settings {}, 2487) == expected
+}
+
+test "an echo 3999 ms after the pulse is in time, and one a tick later isn't" {
+  (atrial, ventricular, expected) = each((7, 5, "heart"), (8, 6, "device"))
+  var slow = with_way_back(73)
+  slow.atrial_lead.cell = atrial
+  slow.ventricular_lead.cell = ventricular
+  expect verdict(slow, Settings { lower_rate: 40, av_delay: 170 }, 5000) == expected
 }
 
 // Runs the heart from its start with the recorded pulses up to `last` and no others, and counts the
@@ -99,10 +126,8 @@ type Circuit {
 }
 
 fn Circuit.heart(self) -> Heart {
-  var heart = Sample.own.heart()
+  var heart = with_way_back(28 + 6 * @back)
   heart.strands[1].recovery = 300 + 50 * @tiredness
-  heart.strands[3].cells = 28 + 6 * @back
-  heart.joins[3].from.cell = heart.strands[3].cells - 1
   if @sinus is some(step) {
     heart.rhythms.push(Rhythm { site: Site { strand: 0, cell: 0 }, interval: 1500 - 100 * step })
   }

@@ -56,6 +56,8 @@ pub fn defence_note(defence: Defence, settings: Settings) -> Text {
 
 pub fn ncap_note(delay: Tick) -> Text { "ncap: put off by {delay} ms" }
 
+pub const own_loop_note = "the heart would keep this loop going by itself"
+
 fn period(marker: Marker) -> Str {
   if marker.kind == :blanked { "a blanking period" } else { "a refractory period" }
 }

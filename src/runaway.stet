@@ -7,8 +7,8 @@ import ./simulation { Entry }
 // A loop is a runaway once it has gone around this many times.
 pub const min_laps = 4
 
-// The ventricular pulse at `to` was set off by the echo of the one at `from`.
-pub data Lap { from: Tick, to: Tick }
+// The ventricular pulse at `from` came back at `echo`, which set off the one at `to`.
+pub data Lap { from: Tick, echo: Tick, to: Tick }
 
 // Each lap starts with the pulse that the one before it ended with.
 pub data Runaway { laps: List<Lap> }
@@ -35,6 +35,7 @@ spec fn is_lap_at(lap: Lap, entries: [Entry], echo: Int, pulse: Int) -> Bool {
   0 <= echo < pulse < entries.size
     and entries[echo].marker.chamber == :atrium
     and entries[echo].marker.kind == :sensed
+    and entries[echo].marker.tick == lap.echo
     and entries[echo].wave.source == :pulse(:ventricle)
     and entries[echo].wave.started == lap.from
     and entries[pulse].marker.chamber == :ventricle
@@ -102,7 +103,7 @@ fn find_laps(entries: [Entry], lower_rate: Rate) -> List<Lap> {
     if trigger.marker.chamber != :atrium or trigger.marker.kind != :sensed { continue }
     if trigger.wave.source != :pulse(:ventricle) { continue }
     if not beats_lower_rate(entries, index, lower_rate) { continue }
-    laps.push(Lap { from: trigger.wave.started, to: entry.marker.tick })
+    laps.push(Lap { from: trigger.wave.started, echo: trigger.marker.tick, to: entry.marker.tick })
   }
 
   laps
@@ -117,6 +118,9 @@ fn beats_lower_rate(entries: [Entry], pulse: Size, lower_rate: Rate) -> Bool {
   )
   entries[pulse].marker.tick - (previous?.marker.tick else 0) < interval_at(lower_rate)
 }
+
+// The pulse that completes the fourth lap.
+pub fn Runaway.deciding_pulse(self) -> Tick { @laps[min_laps - 1].to }
 
 pub fn Runaway.start(self) -> Tick { @laps[0].from }
 

@@ -61,6 +61,10 @@ fn is_due(beat: ExtraBeat, now: Tick) -> Bool {
   now >= beat.at and (now - beat.at) % interval == 0
 }
 
+fn LivingHeart.pace(edit self, heart: Heart, settings: Settings, chamber: Chamber, wave: Wave) {
+  @tissue.stimulate(heart.lead(chamber), settings.output(chamber), wave)
+}
+
 // Runs for `ticks`, and shows the tissue to `watch` after each of them.
 pub fn record(heart: Heart, settings: Settings, ticks: Tick, watch: fn(Tick, Tissue)) -> Recording {
   require settings.conflict() is none
@@ -85,7 +89,7 @@ pub fn record(heart: Heart, settings: Settings, ticks: Tick, watch: fn(Tick, Tis
       lead = heart.lead(marker.chamber)
       wave = Wave { source: :pulse(marker.chamber), started: now }
       entries.push(Entry { marker, wave, phase: living.tissue.phase(lead) })
-      living.tissue.stimulate(lead, settings.output(marker.chamber), wave)
+      living.pace(heart, settings, marker.chamber, wave)
     }
 
     fired = living.advance(heart, now)
@@ -103,4 +107,42 @@ pub fn record(heart: Heart, settings: Settings, ticks: Tick, watch: fn(Tick, Tis
   for now in ticks..ticks + settling_ticks { _ = living.advance(heart, now) }
 
   Recording { settings, entries, firings: living.tissue.log.firings }
+}
+
+// Takes the ticks of some pulses, and supposes of each that the device gave no pulse after it.
+// Returns how often its wave would reach the atrial lead as an echo within `window`. The heart is
+// replayed just once, and a copy of it goes on alone from each of those pulses.
+pub fn Recording.unaided_echoes(
+  self,
+  heart: Heart,
+  pulses: Set<Tick>,
+  window: Tick,
+) -> Map<Tick, Int> {
+  var living = LivingHeart(heart), next = 0, echoes = Map<Tick, Int>()
+  for entry in @entries {
+    if echoes.size == pulses.size { break }
+    if entry.marker.kind != :paced { continue }
+    for now in next..entry.marker.tick { _ = living.advance(heart, now) }
+    next = entry.marker.tick
+    living.pace(heart, @settings, entry.marker.chamber, entry.wave)
+
+    // A copy that held the whole past would cost more, the longer the run.
+    living.tissue.forget_firings()
+    if pulses.has(next) {
+      echoes[next] = (copy living).count_echoes(heart, entry.wave, window)
+    }
+  }
+
+  echoes
+}
+
+// Goes on with no pulses from the tick at which `wave` starts.
+fn LivingHeart.count_echoes(take self, heart: Heart, wave: Wave, window: Tick) -> Int {
+  for now in wave.started..wave.started + window { _ = @advance(heart, now) }
+  @tissue.log.firings.count(firing => {
+    firing.site == heart.atrial_lead
+      and firing.wave.has_reached_ventricle
+      and firing.wave.source == wave.source
+      and firing.wave.started == wave.started
+  })
 }

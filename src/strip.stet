@@ -71,6 +71,10 @@ fn draw_panel(panel: Panel, drawn: Traces, found: Findings, settings: Settings) 
     if annotation.marker.ncap_delay > 0 {
       text.add(note_line(annotation, report.ncap_note(annotation.marker.ncap_delay)))
     }
+
+    if annotation.marker.kind == :paced and found.own_pulses.has(annotation.marker.tick) {
+      text.add(note_line(annotation, report.own_loop_note))
+    }
   }
 
   text
@@ -88,6 +92,7 @@ fn is_shown(annotation: Annotation) -> Bool {
 // A runaway has its own row, so its echoes don't each need a note.
 fn is_part_of_runaway(annotation: Annotation, found: Findings) -> Bool {
   annotation.meaning == :followed_echo
+    and not found.own_echoes.has(annotation.marker.tick)
     and found.runaways.any(runaway => runaway.start() < annotation.marker.tick < runaway.end())
 }
 

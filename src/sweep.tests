@@ -52,7 +52,7 @@ test "a sweep's cell has the same counts as the strip for those settings" {
 
 test "a cell adds up the laps of all the runaways that a strip lists" {
   runaways = [4, 7].map(laps => Runaway {
-    laps: List.filled_by(laps, lap => Lap { from: lap, to: lap + 1 }),
+    laps: List.filled_by(laps, lap => Lap { from: lap, echo: lap, to: lap + 1 }),
   })
 
   found = Findings { annotations: [], runaways }

@@ -187,6 +187,8 @@ pub fn Tissue.beat(edit self, site: Site, wave: Wave) {
   @cells[index].is_beating = true
 }
 
+pub fn Tissue.forget_firings(edit self) { @log.forget() }
+
 // Advances by one tick, which is `now`, and returns the cells that fired in it.
 pub fn Tissue.advance(edit self, now: Tick) -> List<Firing> {
   claim @log.strands == old @log.strands
