@@ -186,3 +186,44 @@ test "a pulse that's left out has no note, and isn't a missed capture" {
     """
   expect events(heart, brisk, 0, 2000) == "AP420 VP600 VP1200 AP1620 VP1800"
 }
+
+test "each VP that comes alone for want of room has a note, and the summary counts them" {
+  settings = Settings { ..competing, pvarp: 400, ncap: 450 }
+  blocked = "AR^  echo from the ventricle, blocked by a refractory period"
+  expect printouts.prose(strip.draw(Sample.echo.heart(), settings, 6000)) == """
+    lower-rate=80 upper-rate=120 av-delay=220 pvarp=400 vrp=250
+    blanking=60 pvab=100 pavb=30 atrial-output=2500 ventricular-output=2500
+    ncap=450
+      4.440 s  {blocked}
+      4.855 s  VP  ncap: atrial pulse left out
+      5.172 s  {blocked}
+      5.605 s  VP  ncap: atrial pulse left out
+      5.922 s  {blocked}
+    Missed captures  0 of 12
+    Ignored beats    0
+    Echoes followed  0 of 3
+    Runaway pacing   none
+    Pulses left out  2
+    """
+}
+
+test "a sweep tells a setting that stops atrial pacing from a real cure" {
+  axes = [Axis { setting: :pvarp, values: [300, 400] }, Axis { setting: :ncap, values: [300, 450] }]
+  expect sweep.draw(Sample.echo.heart(), Settings { ..competing, loop_beats: 2 }, axes, 9000) == """
+    lower-rate=80 upper-rate=120 av-delay=220 vrp=250 blanking=60
+    pvab=100 pavb=30 atrial-output=2500 ventricular-output=2500 loop-beats=2
+
+           ncap
+    pvarp  300    450
+    300    E4 B1  E7 B2 L1
+    400    ok     L6
+
+    R laps of runaway pacing   E echoes followed   I ignored beats   M missed captures
+    ok none of those   - not run, because the settings contradict each other
+    B loop breaks
+    L atrial pulses left out
+
+    Clean runs  1 of 4, each 9.000 s long
+
+    """
+}
