@@ -7,6 +7,7 @@ import ./settings { Settings }
 import ./simulation
 import ./strip
 import ./sweep { Axis }
+import ./trials { Trial, trial_ticks }
 
 // With these, the atrium is due to be paced 195 ms after the echo in echo.heart.
 const competing = Settings { lower_rate: 80, av_delay: 220 }
@@ -226,4 +227,31 @@ test "a sweep tells a setting that stops atrial pacing from a real cure" {
     Clean runs  1 of 4, each 9.000 s long
 
     """
+}
+
+type Hundreds = Int where 0 <= it <= 6
+
+test "in any heart, each VP with no atrial event before it is noted, and counted in a sweep" (
+  trial: Trial,
+  ncap: Hundreds,
+) {
+  // The upper rate is above the lower, so only ncap can keep an atrial pulse from coming.
+  settings = Settings { ..trial.settings(), ncap: 700 - 100 * ncap }
+  labels = events(trial.heart(), settings, 0, trial_ticks).words().list()
+  var alone = List<Text>()
+  for index, label in labels {
+    if label.starts_with("VP") and (index == 0 or labels[index - 1].starts_with("V")) {
+      alone.push(label)
+    }
+  }
+
+  notes = strip.draw(trial.heart(), settings, trial_ticks)
+    .lines()
+    .filter(line => line.ends_with("ncap: atrial pulse left out"))
+    .map(line => "VP{line.trim().cut(' ').0.replace(".", "").to_int() else panic("no time")}")
+  expect notes == alone
+
+  axis = Axis { setting: :ncap, values: [settings.ncap] }
+  cell = printouts.table_cells(sweep.draw(trial.heart(), settings, [axis], trial_ticks))[0].text
+  expect if alone.is_empty() { not cell.contains("L") } else { cell.ends_with("L{alone.size}") }
 }

@@ -35,6 +35,7 @@ pub spec fn obeys_ncap(markers: [Marker], settings: Settings) -> Bool {
     and waits_just_long_enough(last, earlier, settings)
     and keeps_ventricle_on_time(last, earlier, settings)
     and is_left_out_only_for_room(last, earlier, settings)
+    and shows_what_was_left_out(last, earlier, settings)
 }
 
 // An atrial pulse comes as soon as it's due and ncap has passed, and its marker says how much later
@@ -59,6 +60,13 @@ spec fn is_left_out_only_for_room(marker: Marker, earlier: [Marker], settings: S
   if is_pulse(marker, :ventricle) and latest_event(earlier, 0)?.chamber != :atrium {
     not has_room(earlier, settings)
   }
+}
+
+// A marker says that an atrial pulse was left out exactly if it's a VP that came alone, though with
+// ncap off an AP would have come before it.
+spec fn shows_what_was_left_out(marker: Marker, earlier: [Marker], settings: Settings) -> Bool {
+  is_alone = is_pulse(marker, :ventricle) and latest_event(earlier, 0)?.chamber != :atrium
+  marker.lacks_atrial_pulse == (is_alone and otherwise_due(earlier, settings) < marker.tick)
 }
 
 // The next atrial pulse could come before the ventricle's, and 30 ms before it if it's put off.

@@ -19,6 +19,7 @@ pub data Marker {
   kind: Kind,
   defence: Defence? = none,
   ncap_delay: Tick = 0,  // How much later than it was otherwise due an atrial pulse came.
+  lacks_atrial_pulse: Bool = false,  // It's a VP that came alone, since ncap left its AP out.
 }
 
 pub fn Marker.is_event(self) -> Bool { @kind is :paced | :sensed }

@@ -419,6 +419,7 @@ fn Model.mark(edit self, take marker: Marker) {
 
   if marker.label() == "VP" { marker.defence = @coming }
   if marker.label() == "AP" { marker.ncap_delay = @timers.held }
+  if marker.label() == "VP" { marker.lacks_atrial_pulse = @timers.held > 0 }
   @timers.load(marker, @settings)
   if marker.is_event() { @watch(marker) }
   @log.push(marker)
