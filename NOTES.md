@@ -1,7 +1,7 @@
 # Notes
 
 ## Open questions
-1. **What should happen when `ncap` leaves less than 30 ms before the lower rate's ventricular pulse?** The ticket has the atrial pulse wait, and then an AV delay of at least 30 ms, which would make the ventricle late and break rule 4. So for now that atrial pulse is left out, with no note, and the ventricle is paced on time. That keeps rules 4, 10 and 11. Is that what's wanted, and should a strip point it out?
+None.
 
 ## What must always hold
 1. The device never paces faster than its upper rate, in either chamber, whatever its defences do.
@@ -15,6 +15,7 @@
 9. Every break directly follows a test whose two waits agreed.
 10. No atrial pulse comes less than `ncap` after an AR.
 11. No ventricular pulse comes less than 30 ms after an atrial pulse that `ncap` put off.
+12. A run in which `ncap` left out a pulse is never called clean.
 
 ## Other rules
 ### What counts as a finding
@@ -45,7 +46,8 @@
 - An AS or a VS that comes while the pulse waits is handled as usual, and cancels it.
 - The ventricular pulse keeps its time, so the AV delay is shortened. If less than 30 ms would be left, the atrial pulse is left out, and the next beat's is timed afresh. With an `av-delay` of 30 or less, that goes for every pulse that would have to wait.
 - A pulse that `ncap` put off gets a note, which counts from when it was otherwise due, upper rate included. One that the upper rate holds back for at least as long isn't put off by `ncap`, so it has no note, and its AV delay may be less than 30 ms.
-- A pulse that's put off or left out isn't counted in a summary or a sweep as a fault.
+- A pulse is only counted as left out once its VP has come, and not if the upper rate alone leaves it no room. It isn't a missed capture, or one of the summary's pulses.
+- A sweep's legend only explains `L` if a cell has one. The notes of a pulse that's left out and of the heart's own loop come last on their marker, and show its symbol.
 
 ### The timers, the tissue and the command
 - A rate becomes whole ticks by rounding its interval up, so 130 a minute is 462 ms.

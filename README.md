@@ -118,11 +118,15 @@ With *non-competitive atrial pacing*, the device gives no atrial pulse less than
 
 A pulse that's put off doesn't spoil a clean run.
 
-**Too long an `ncap` loses the pulse.** The atrium needs 30 ms to empty after a pulse that was put off, and the ventricle is never paced later than the lower rate allows. If there isn't room for both, the atrial pulse is left out, with no note. The `VP` then comes alone, and its echo can start a loop. This is the same example as a sweep, with `--vary ncap=0,300,385,386`:
+**Too long an `ncap` loses the pulse.** The atrium needs 30 ms to empty after a pulse that was put off, and the ventricle is never paced later than the lower rate allows. If there isn't room for both, the atrial pulse is left out. The `VP` then comes alone, and its echo can start a loop, or cost the next atrial pulse too. Each such `VP` gets a note, but if an `AS` or a `VS` comes first, nothing was left out.
+
+      4.855 s  VP  ncap: atrial pulse left out
+
+The strip's summary then ends with a line such as `Pulses left out  1`. In a sweep, `L` counts them, and a run with one isn't clean. This is the same example, with `--vary ncap=0,300,385,386`:
 
     ncap
     0         300  385  386
-    R7 E8 M1  ok   ok   R7 E8
+    R7 E8 M1  ok   ok   R7 E8 L1
 
 ## Describing a heart
     atrium    atrium    cells=20 delay=4  recovery=220
@@ -155,6 +159,7 @@ These hold for any heart and any settings that are accepted, with the defences a
 - **A `VP` is a break exactly if it directly follows a test whose two waits agreed.** It comes at its usual time. That a break ends a runaway is only tested.
 - **No atrial pulse comes less than `ncap` after an `AR`.** One that's given has waited no longer than it had to, and the log says how long.
 - **No ventricular pulse comes less than 30 ms after an atrial pulse that `ncap` put off.** Nor does a late `AP` make its `VP` late. An `AP` is left out only if `ncap` or the upper rate leaves no room for it, but that can happen on every beat, so nothing guarantees that the atrium is paced.
+- **The log shows each atrial pulse that `ncap` left out.** A `VP` is marked exactly if it came with no atrial event before it, though one was due with `ncap` off. That the strip notes it and a sweep counts it is only tested.
 - **No cell fires twice within its strand's `recovery`,** whatever stimulates it or is joined to it. That a cell passes on just one wave for each firing, and none in between, is only tested.
 - **A pulse is called captured if its wave fired 5 cells in a row of the lead's strand, apart from the lead's own, and is otherwise called missed.**
 - **Every runaway that's found is 4 or more laps, end to end.** In each lap, the device sensed a `VP`'s wave in the atrium, and answered with the next `VP`, sooner than the lower rate called for. That every runaway is found is only tested, and so is whether a loop is the heart's own.
@@ -170,6 +175,7 @@ The last two rest on which wave fired each cell, and working that out is only te
 - The AV delay and the ventricular refractory period, against a separate model of the timers and the defences.
 - That the defences prevent and break a runaway, on sample hearts, and their notes and counts.
 - That `ncap` lets a pulse capture and keeps a runaway from starting, on sample hearts, and its notes.
+- That each `VP` that `ncap` left alone has a note and is counted in a sweep, on generated hearts.
 - That the tissue gets just the pulses in the log, and that the device hears every firing under a lead.
 - That each cell of a sweep agrees with the strip for its settings, in tables of up to three axes.
 - That a wave that could only come through a ventricle is marked as an echo, on generated hearts.

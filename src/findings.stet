@@ -103,6 +103,7 @@ pub data Totals {
   followed_echoes: Int,
   loop_tests: Int = 0,
   loop_breaks: Int = 0,
+  left_out: Int = 0,
 }
 
 pub fn Findings.totals(self) -> Totals {
@@ -115,5 +116,6 @@ pub fn Findings.totals(self) -> Totals {
     followed_echoes: meanings.count(meaning => meaning is :followed_echo),
     loop_tests: @annotations.count(annotation => annotation.marker.defence == :loop_test),
     loop_breaks: @annotations.count(annotation => annotation.marker.defence == :loop_break),
+    left_out: @annotations.count(annotation => annotation.marker.lacks_atrial_pulse),
   }
 }

@@ -52,9 +52,9 @@ test "each cell of a sweep says what the strip command says of its settings" wit
     ("echo --seconds 7", "--vary loop-beats=0,1,3 --vary loop-window=315,400", 6, 3),
     (
       "echo --seconds 6",
-      "--set lower-rate=80 --set av-delay=220 --set pvarp=400 --vary ncap=0,300",
-      2,
-      2,
+      "--set lower-rate=80 --set av-delay=220 --set pvarp=400 --vary ncap=0,300,450",
+      3,
+      3,
     ),
   )
   with_hearts(() => {

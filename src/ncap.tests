@@ -83,7 +83,7 @@ test "ncap keeps both defences from being undone, and doesn't spoil a clean run"
 test "too long an ncap leaves the pulse out, and the runaway starts after all" {
   axes = [Axis { setting: :ncap, values: [0, 300, 385, 386] }]
   page = sweep.draw(Sample.echo.heart(), Settings { ..competing, pvc_pvarp: 400 }, axes, 9000)
-  expect printouts.table_cells(page).map(cell => cell.text) == ["R7 E8 M1", "ok", "ok", "R7 E8"]
+  expect printouts.table_cells(page).map(cell => cell.text) == ["R7 E8 M1", "ok", "ok", "R7 E8 L1"]
 }
 
 // Two chambers with nothing between them, which beat under their leads at these ticks.
@@ -174,18 +174,35 @@ test "the response to the lead's own pulse starts ncap, if it isn't blanked" {
   expect events(beating([], []), Settings { ..brisk, blanking, ncap: 700 }, 1000, 1300) == expected
 }
 
-test "a pulse that's left out has no note, and isn't a missed capture" {
+test "a pulse that's left out is noted on its VP, and isn't a missed capture" {
   heart = beating([871], [])
   expect printouts.prose(strip.draw(heart, brisk, 2000)) == """
     {brisk_heading}
     ncap=300
       0.871 s  {ignored}
+      1.200 s  VP  ncap: atrial pulse left out
     Missed captures  0 of 5
     Ignored beats    1
     Echoes followed  0 of 0
     Runaway pacing   none
+    Pulses left out  1
     """
   expect events(heart, brisk, 0, 2000) == "AP420 VP600 VP1200 AP1620 VP1800"
+}
+
+test "nothing was left out if an AS or a VS comes before the VP" {
+  heart = each(beating([871, 1199], []), beating([871], [1199]))
+  expect not strip.draw(heart, brisk, 2000).contains("left out")
+}
+
+test "the note of a pulse that's left out comes last, and the count follows the defences'" {
+  page =
+    strip.draw(beating([871], []), Settings { ..brisk, ventricular_output: 0, loop_beats: 4 }, 1300)
+  expect page.contains("""
+      1.200 s  VP!  missed capture: it didn't fire the cell under the lead
+      1.200 s  VP!  ncap: atrial pulse left out
+    """)
+  expect page.ends_with("Loop breaks      0\nPulses left out  1\n")
 }
 
 test "each VP that comes alone for want of room has a note, and the summary counts them" {

@@ -307,6 +307,11 @@ fn Timers.atrial_due(self, settings: Settings) -> Int {
   max(escape, previous + settings.upper_interval())
 }
 
+// An atrial pulse fell due before this tick and hasn't come, which only ncap can cause.
+fn Timers.is_atrium_overdue(self, settings: Settings, now: Tick) -> Bool {
+  not @is_awaiting_ventricle and @atrial_due(settings) < now
+}
+
 fn Timers.judge(self, chamber: Chamber, settings: Settings, now: Tick) -> Kind {
   match chamber {
     :atrium => {
@@ -341,7 +346,9 @@ fn Timers.defence_at(self, chamber: Chamber, kind: Kind, settings: Settings) -> 
 fn Timers.mark(edit self, chamber: Chamber, kind: Kind, settings: Settings, now: Tick) -> Marker {
   defence = @defence_at(chamber, kind, settings)
   ncap_delay = if chamber == :atrium and kind == :paced { now - @atrial_due(settings) } else { 0 }
-  marker = Marker { tick: now, chamber, kind, defence, ncap_delay }
+  lacks_atrial_pulse =
+    chamber == :ventricle and kind == :paced and @is_atrium_overdue(settings, now)
+  marker = Marker { tick: now, chamber, kind, defence, ncap_delay, lacks_atrial_pulse }
   if chamber == :atrium and kind != :blanked { @has_atrial_signal = true }
   if chamber == :atrium and kind == :refractory { @refractory_atrial_signal = now }
   if marker.is_event() { @restart(marker, settings) }

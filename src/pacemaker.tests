@@ -230,6 +230,13 @@ test "the upper rate can still leave less than 30 ms, if ncap adds nothing to it
   expect channel(signals, 620, Settings { lower_rate: 120, ncap }) == "AS100 VS120 AR300 {expected}"
 }
 
+test "ncap isn't blamed for a pulse that the upper rate leaves no room for" {
+  settings = Settings { lower_rate: 120, pavb: 0, ncap: 600 }
+  signals: [Signal] = [(320, :ventricle), (500, :atrium)]
+  expect channel(signals, 820, settings) == "AP320 VS320 AR500 VP820"
+  expect markers_after(settings, signals, 820).all(marker => not marker.lacks_atrial_pulse)
+}
+
 // Short periods and gaps, so that generated signals often land on the edges of each.
 type Short = Int where 0 <= it <= 12
 type Quick = Int where 2000 <= it <= 20_000

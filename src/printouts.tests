@@ -49,6 +49,10 @@ pub fn cell_for(strip: Str) -> Text {
     ("I", count_after(strip, "Ignored beats")),
     ("M", count_after(strip, "Missed captures")),
     ("B", if strip.contains("Loop breaks") { count_after(strip, "Loop breaks") } else { 0 }),
+    (
+      "L",
+      if strip.contains("Pulses left out") { count_after(strip, "Pulses left out") } else { 0 },
+    ),
   ] {
     if count > 0 { faults.push("{letter}{count}") }
   }

@@ -56,6 +56,7 @@ pub fn defence_note(defence: Defence, settings: Settings) -> Text {
 
 pub fn ncap_note(delay: Tick) -> Text { "ncap: put off by {delay} ms" }
 
+pub const left_out_note = "ncap: atrial pulse left out"
 pub const own_loop_note = "the heart would keep this loop going by itself"
 
 fn period(marker: Marker) -> Str {
@@ -75,6 +76,8 @@ pub fn summary(findings: Findings, settings: Settings) -> Text {
     lines.push("Loop tests       {totals.loop_tests}")
     lines.push("Loop breaks      {totals.loop_breaks}")
   }
+
+  if totals.left_out > 0 { lines.push("Pulses left out  {totals.left_out}") }
 
   lines.join("\n") + "\n"
 }

@@ -72,6 +72,10 @@ fn draw_panel(panel: Panel, drawn: Traces, found: Findings, settings: Settings) 
       text.add(note_line(annotation, report.ncap_note(annotation.marker.ncap_delay)))
     }
 
+    if annotation.marker.lacks_atrial_pulse {
+      text.add(note_line(annotation, report.left_out_note))
+    }
+
     if annotation.marker.kind == :paced and found.own_pulses.has(annotation.marker.tick) {
       text.add(note_line(annotation, report.own_loop_note))
     }

@@ -1,7 +1,7 @@
 // Runs one heart under every combination of some settings' values, and tabulates what went wrong.
 import parallel
 import unicode
-import ./findings { Findings }
+import ./findings { Findings, Totals }
 import ./heart { Heart, Tick }
 import ./report
 import ./settings { Setting, Settings }
@@ -51,7 +51,7 @@ fn combinations(base: Settings, axes: [Axis]) -> List<Settings> {
   all
 }
 
-type Outcome = not_run | clean | faulty(faults: Text, has_breaks: Bool)
+type Outcome = not_run | clean | faulty(faults: Text, totals: Totals)
 
 fn try_settings(heart: Heart, settings: Settings, ticks: Tick) -> Outcome {
   if settings.conflict() is not none { return :not_run }
@@ -66,9 +66,10 @@ fn outcome(found: Findings) -> Outcome {
     ("I", totals.ignored),
     ("M", totals.missed),
     ("B", totals.loop_breaks),
+    ("L", totals.left_out),
   ]
   faults = counts.filter(((_, count)) => count > 0).map(((letter, count)) => "{letter}{count}")
-  if faults.is_empty() { :clean } else { :faulty(faults.join(" "), totals.loop_breaks > 0) }
+  if faults.is_empty() { :clean } else { :faulty(faults.join(" "), totals) }
 }
 
 fn Outcome.cell(self) -> Text {
@@ -77,6 +78,20 @@ fn Outcome.cell(self) -> Text {
     :clean => "ok"
     :faulty(faults, _) => faults
   }
+}
+
+// The rarer letters are only explained if a cell has them.
+fn legend_for(outcomes: [Outcome]) -> Text {
+  var key: Text = legend
+  if outcomes.any(result => result is :faulty(_, totals) and totals.loop_breaks > 0) {
+    key.add("\nB loop breaks")
+  }
+
+  if outcomes.any(result => result is :faulty(_, totals) and totals.left_out > 0) {
+    key.add("\nL atrial pulses left out")
+  }
+
+  key
 }
 
 // The last axis runs across the table, and the others run down it.
@@ -102,7 +117,6 @@ pub fn draw(heart: Heart, base: Settings, axes: [Axis], ticks: Tick) -> Text {
   runs = outcomes.count(result => result != :not_run)
   clean = outcomes.count(result => result == :clean)
   verdict = "Clean runs  {clean} of {runs}, each {report.seconds(ticks)} long"
-  has_breaks = outcomes.any(result => result is :faulty(_, true))
-  key = if has_breaks { "{legend}\nB loop breaks" } else { legend }
+  key = legend_for(outcomes)
   "{report.settings_lines(base, fixed)}\n{unicode.format_table(rows, [])}\n{key}\n\n{verdict}\n"
 }
