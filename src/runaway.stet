@@ -36,6 +36,7 @@ spec fn is_lap_at(lap: Lap, entries: [Entry], echo: Int, pulse: Int) -> Bool {
     and entries[echo].marker.chamber == :atrium
     and entries[echo].marker.kind == :sensed
     and entries[echo].marker.tick == lap.echo
+    and entries[echo].is_echo()
     and entries[echo].wave.source == :pulse(:ventricle)
     and entries[echo].wave.started == lap.from
     and entries[pulse].marker.chamber == :ventricle
