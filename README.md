@@ -43,6 +43,8 @@ Each column is 40 ms. Here an early ventricular beat (`VS`) echoes up the node. 
 
 The outer rows are the voltage under each lead. The ladder between the markers has rows for the first, middle and last cells of each strand.
 
+An *echo* is a wave that has come up from a ventricle. Once it comes round to a cell that it has already fired, with no ventricle on the way, it's no longer an echo, until it next passes through a ventricle. So if an echo starts a flutter, only the first beat is an echo, and the rest are the atrium's own. A wave that comes up by two separate ways is an echo both times.
+
 A runaway's rate is in laps a minute. Over a long pathway, other pulses can come within a lap, and the ventricle is then paced faster than that.
 
 A sweep runs the heart afresh for each combination of values. `R8 E10` means 8 laps of runaway pacing and 10 echoes followed. `I` counts ignored beats, and `M` missed captures.
@@ -162,9 +164,9 @@ These hold for any heart and any settings that are accepted, with the defences a
 - **The log shows each atrial pulse that `ncap` left out.** A `VP` is marked exactly if it came with no atrial event before it, though one was due with `ncap` off. That the strip notes it and a sweep counts it is only tested.
 - **No cell fires twice within its strand's `recovery`,** whatever stimulates it or is joined to it. That a cell passes on just one wave for each firing, and none in between, is only tested.
 - **A pulse is called captured if its wave fired 5 cells in a row of the lead's strand, apart from the lead's own, and is otherwise called missed.**
-- **Every runaway that's found is 4 or more laps, end to end.** In each lap, the device sensed a `VP`'s wave in the atrium, and answered with the next `VP`, sooner than the lower rate called for. That every runaway is found is only tested, and so is whether a loop is the heart's own.
+- **Every runaway that's found is 4 or more laps, end to end.** In each lap, the device sensed a `VP`'s echo in the atrium, and answered with the next `VP`, sooner than the lower rate called for. That every runaway is found is only tested, and so is whether a loop is the heart's own.
 
-The last two rest on which wave fired each cell, and working that out is only tested. So are the usual AV delay after an `AS`, the ventricular refractory period, which beats are called echoes or ignored, the totals and the printed text. The proofs don't rule out a panic: indexes and sums are checked as the program runs.
+The last two rest on which wave fired each cell, and whether it was an echo, and working that out is only tested. So are the usual AV delay after an `AS`, the ventricular refractory period, which beats are called echoes or ignored, the totals and the printed text. The proofs don't rule out a panic: indexes and sums are checked as the program runs.
 
 ## What's only tested
 - The tissue: that it stays stable, that a wave's speed is within 15% of `delay`, and that a second wave passes at 130% of `recovery`, in a uniform strand with a `recovery` of up to 600.
@@ -178,7 +180,7 @@ The last two rest on which wave fired each cell, and working that out is only te
 - That each `VP` that `ncap` left alone has a note and is counted in a sweep, on generated hearts.
 - That the tissue gets just the pulses in the log, and that the device hears every firing under a lead.
 - That each cell of a sweep agrees with the strip for its settings, in tables of up to three axes.
-- That a wave that could only come through a ventricle is marked as an echo, on generated hearts.
+- That a wave that could only come through a ventricle is marked as having done so, on generated hearts, and that it's an echo until it comes round and not after, on generated rings.
 - That each loop of 4 or more laps is found at its full length, however its pulses branch, on generated logs.
 - That a loop is called the heart's own exactly when the rule says so, against a model that runs the heart again from its start, on generated variants of own.heart.
 - Ignored beats, the reason for a miss, reading descriptions, and the drawing.

@@ -111,6 +111,14 @@ test "in any ring, a wave is an echo until it comes round, and not after" (ring:
   }
 }
 
+test "each of two waves in a long ring comes round, though the other fires its cells in between" {
+  long = flutter.replace("cells=40", "cells=150").replace("recovery=20000", "recovery=300")
+  heart = description.parse("{long}\nextra ventricle:last at=800")
+  returns = recorded(heart, Settings { lower_rate: 1, ventricular_output: 0 }, 4500).returns()
+  expect returns.map(entry => (entry.wave.started, entry.is_echo()))
+    == [(100, true), (800, true), (100, false), (800, false), (100, false), (800, false)]
+}
+
 test "a wave that comes up by a quick way and a slow one is an echo both times" {
   fork = each("v:first", "trunk:last")
   way = each("", "one-way")

@@ -1,4 +1,5 @@
 // These tests tell the loops that the heart would keep going by itself from the device's runaways.
+import ./description
 import ./heart { ExtraBeat, Heart, Rhythm, Site, Tick }
 import ./printouts
 import ./report
@@ -73,6 +74,22 @@ test "an echo 3999 ms after the pulse is in time, and one a tick later isn't" {
   slow.atrial_lead.cell = atrial
   slow.ventricular_lead.cell = ventricular
   expect verdict(slow, Settings { lower_rate: 40, av_delay: 170 }, 5000) == expected
+}
+
+test "a flutter that a pulse's echo starts doesn't make the loop the heart's own" {
+  heart = description.parse("""
+    atrium    ring cells=60 delay=4  recovery=150
+    pathway   node cells=12 delay=14 recovery=150
+    ventricle v    cells=20 delay=3  recovery=400
+    join v:first node:first one-way
+    join node:last ring:last one-way
+    join ring:last ring:first one-way
+    lead ring:6
+    lead v:16
+    """)
+  settings = Settings { lower_rate: 40, upper_rate: 150, pvarp: 150 }
+  expect verdict(heart, settings, 4000) == "device"
+  expect strip.draw(heart, settings, 4000).contains("1.563 s  Ab?  ignored beat")
 }
 
 // Runs the heart from its start with the recorded pulses up to `last` and no others, and counts the

@@ -61,7 +61,7 @@ test "in any heart, each firing can be traced back to its wave's stimulus" (tria
   }
 }
 
-test "in any heart, a wave that could only come through a ventricle is marked as an echo" (
+test "in any heart, a wave that could only come through a ventricle is marked as having done so" (
   trial: Trial,
   exit: Place,
 ) {

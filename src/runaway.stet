@@ -102,7 +102,7 @@ fn find_laps(entries: [Entry], lower_rate: Rate) -> List<Lap> {
     at = entries[..index].find_last_where(earlier => earlier.marker.is_event()) else continue
     trigger = entries[at]
     if trigger.marker.chamber != :atrium or trigger.marker.kind != :sensed { continue }
-    if trigger.wave.source != :pulse(:ventricle) { continue }
+    if not trigger.is_echo() or trigger.wave.source != :pulse(:ventricle) { continue }
     if not beats_lower_rate(entries, index, lower_rate) { continue }
     laps.push(Lap { from: trigger.wave.started, echo: trigger.marker.tick, to: entry.marker.tick })
   }

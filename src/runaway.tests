@@ -43,7 +43,11 @@ test "the device isn't blamed for a wave that circles by itself, even one that i
 
   // The pulses after the first can't get into the ring, because the circling wave is in their way.
   recording = recorded(Sample.early_beat.heart(ring), Settings {}, 6000)
-  expect find_laps(recording.entries, 60).size >= min_laps
+  followed = recording.entries.filter(entry => entry.marker.label() == "AS")
+  expect followed.count(entry => entry.wave.source == :pulse(:ventricle)) >= min_laps
+
+  // Only its first turn is an echo, so the later ones make no laps.
+  expect find_laps(recording.entries, 60).size == 1
   expect recording.runaways().is_empty()
 }
 

@@ -17,8 +17,8 @@ const settling_ticks = 500
 // start or that the signal came from, and the state of the cell under the lead.
 pub data Entry { marker: Marker, wave: Wave, phase: Phase }
 
-// An echo is a wave that comes back to the atrium from a ventricle.
-pub fn Entry.is_echo(self) -> Bool { @marker.chamber == :atrium and @wave.has_reached_ventricle }
+// An echo is a wave that comes back to the atrium from a ventricle, and hasn't come round since.
+pub fn Entry.is_echo(self) -> Bool { @marker.chamber == :atrium and @wave.is_echo() }
 
 pub data Recording { settings: Settings, entries: List<Entry>, firings: List<Firing> }
 
@@ -141,7 +141,7 @@ fn LivingHeart.count_echoes(take self, heart: Heart, wave: Wave, window: Tick) -
   for now in wave.started..wave.started + window { _ = @advance(heart, now) }
   @tissue.log.firings.count(firing => {
     firing.site == heart.atrial_lead
-      and firing.wave.has_reached_ventricle
+      and firing.wave.is_echo()
       and firing.wave.source == wave.source
       and firing.wave.started == wave.started
   })

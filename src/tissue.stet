@@ -8,7 +8,8 @@
 // The equations only make a tired cell harder to fire, and a strong stimulus or a neighbor across a
 // join can still force it. So each cell is also refractory until its recovery time is up.
 import ./firing_log { FiringLog }
-import ./heart { Chamber, Delay, Join, Recovery, Site, Strand, Tick }
+import ./fronts { Front, Leg }
+import ./heart { Chamber, Delay, Join, Recovery, Site, Strand, Tick, ticks_per_second }
 
 const threshold = 0.1
 const fatigue_decay = 3.0
@@ -37,7 +38,15 @@ pub type Millivolts = Int where 0 <= it <= max_millivolts
 
 pub type Source = pulse(Chamber) | rhythm | extra_beat
 
-pub data Wave { source: Source, started: Tick, has_reached_ventricle: Bool = false }
+pub data Wave {
+  source: Source,
+  started: Tick,
+  has_reached_ventricle: Bool = false,
+  has_come_round: Bool = false,  // since its last ventricle, to a cell that it had already fired
+}
+
+// Whether the wave would be an echo in an atrium.
+pub fn Wave.is_echo(self) -> Bool { @has_reached_ventricle and not @has_come_round }
 
 pub data Firing { tick: Tick, site: Site, wave: Wave }
 
@@ -62,12 +71,13 @@ type Cell {
   spike: F64 = 0.0,          // a stimulus of the last tick that the cell wasn't ready for
   stage: Stage = :ready,
   passes_until: Tick = 0,
-  wave: Wave? = none,  // the wave that this cell is passing, or that last charged it
+  front: Front? = none,      // the wave that this cell is passing, or that last charged it
+  fired_by: List<Leg> = [],  // the legs of echoes that have fired it, and may yet come round
 }
 
 // A neighbor that a cell feels. Through a join, it can raise the cell but not drain it, since a
 // slow neighbor would hold a quick cell below its firing voltage.
-type Inlet { from: Size, is_join: Bool = false }
+type Inlet { from: Size, is_join: Bool = false, is_one_way: Bool = false }
 
 pub type Tissue {
   pub readonly log: FiringLog,
@@ -134,7 +144,7 @@ pub fn Tissue.new(strands: [Strand], joins: [Join]) -> Tissue {
   for join in joins {
     from = strand_starts[join.from.strand] + join.from.cell
     to = strand_starts[join.to.strand] + join.to.cell
-    cells[to].inlets.push(Inlet { from, is_join: true })
+    cells[to].inlets.push(Inlet { from, is_join: true, is_one_way: join.is_one_way })
     if not join.is_one_way { cells[from].inlets.push(Inlet { from: to, is_join: true }) }
   }
 
@@ -176,7 +186,7 @@ pub fn Tissue.stimulate(edit self, site: Site, strength: Millivolts, wave: Wave)
   cell.stimulus = stimulus
 
   // A cell that's already on its way up stays with the wave that gave it more of its charge.
-  if cell.stage == :ready and stimulus > cell.voltage { cell.wave = wave }
+  if cell.stage == :ready and stimulus > cell.voltage { cell.front = Front(wave) }
 }
 
 // Starts one of the heart's own beats in the next tick, unless the cell hasn't recovered.
@@ -196,6 +206,7 @@ pub fn Tissue.advance(edit self, now: Tick) -> List<Firing> {
   for index, cell in @cells { @drive_limits[index] = cell.drive_limit() }
   for _ in 0..@steps_per_tick { @integrate(1.0 / F64(@steps_per_tick)) }
   @follow_waves()
+  if now % ticks_per_second == 0 { @forget_ended_legs() }
 
   earlier = @log.firings.size
   for edit cell in @cells {
@@ -246,32 +257,54 @@ fn Cell.inflow(self, voltage_of: fn(Size) -> F64) -> F64 {
 fn Tissue.follow_waves(edit self) {
   for index in 0..@cells.size {
     if @cells[index].stage != :passing and @cells[index].voltage > charging_voltage {
-      @cells[index].wave = @charging_wave(index)
+      @cells[index].front = @charging_front(index)
     }
   }
 }
 
 // Current runs downhill, so this climbs from a cell until it reaches one that has fired, or a peak.
-// A quick cell can fire before the one that charges it, so any ventricular cell on the way counts.
-fn Tissue.charging_wave(self, index: Size) -> Wave? {
-  var at = index, is_through_ventricle = @cells[index].is_ventricular
-  while @cells[at].stage != :passing {
-    highest = @cells[at].inlets.max_by(inlet => @cells[inlet.from].drive()) else break
-    if @cells[highest.from].drive() <= max(@cells[at].drive(), charging_voltage) { break }
-    at = highest.from
-    if @cells[at].is_ventricular { is_through_ventricle = true }
+// A quick cell can fire before the one that charges it, so every cell on the way counts as passed.
+fn Tissue.charging_front(self, index: Size) -> Front? {
+  cell = @cells[index]
+  if cell.stage == :passing { return cell.front }
+
+  charger = @charger(cell)
+  var front = try if charger is some(inlet) { @charging_front(inlet.from) } else { cell.front }
+  if cell.is_ventricular {
+    front.enter_ventricle()
+    return front
   }
 
-  var wave = try @cells[at].wave
-  if is_through_ventricle { wave.has_reached_ventricle = true }
-  wave
+  front.enter(cell.fired_by)
+  if charger is some(inlet) and (inlet.is_one_way or @cells[inlet.from].is_ventricular) {
+    front.begin_leg(index, after: cell.passes_until)
+  }
+
+  front
+}
+
+// The inlet that a cell's charge is coming by, or none if the cell is a peak.
+fn Tissue.charger(self, cell: Cell) -> Inlet? {
+  highest = try cell.inlets.max_by(inlet => @cells[inlet.from].drive())
+  if @cells[highest.from].drive() > max(cell.drive(), charging_voltage) { highest } else { none }
+}
+
+// A leg that no front has any more can't come round.
+fn Tissue.forget_ended_legs(edit self) {
+  var going = Set<Leg>()
+  for cell in @cells {
+    if cell.front is some(front) { going.extend(front.legs) }
+  }
+
+  for edit cell in @cells { cell.fired_by.retain(leg => going.has(leg)) }
 }
 
 fn Cell.fire(edit self, now: Tick) -> Firing {
-  wave = @wave else panic("only a wave or a stimulus can charge a cell")
+  front = @front else panic("only a wave or a stimulus can charge a cell")
+  if front.legs.last() is some(leg) { @fired_by.push(leg) }
   @stage = :passing
   @passes_until = now + passing_ticks
-  Firing { tick: now, site: @site, wave }
+  Firing { tick: now, site: @site, wave: front.wave }
 }
 
 // Moves a cell that has fired on to its stage for the next tick.

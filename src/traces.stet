@@ -84,7 +84,7 @@ pub fn Traces.mark_firings(edit self, firings: [Firing], heart: Heart, ticks: Ti
 }
 
 fn firing_mark(wave: Wave, is_ventricular: Bool) -> Char {
-  if wave.has_reached_ventricle and not is_ventricular { return '^' }
+  if wave.is_echo() and not is_ventricular { return '^' }
   if wave.source is :pulse(_) { '*' } else { 'o' }
 }
 
