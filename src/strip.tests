@@ -1,3 +1,4 @@
+import ./description
 import ./pacemaker
 import ./runaway { Lap, Runaway }
 import ./samples { Sample }
@@ -83,4 +84,26 @@ test "a long name widens the margin, and a strand of one cell has one rung" {
   heart = Sample.early_beat.heart("pathway bundle-of-his cells=1 delay=5 recovery=200")
   strip = draw(heart, Settings {}, each(1, 40, 41, 3001))
   expect strip.contains("\n{" ".repeat(14)}|0 s ") and strip.contains("\nbundle-of-his\nV marker")
+}
+
+test "a normal beat isn't drawn as an echo in a pathway between two ventricles" {
+  heart = description.parse("""
+    atrium    a      cells=20 delay=4  recovery=220
+    pathway   node   cells=6  delay=10 recovery=350
+    ventricle right  cells=20 delay=3  recovery=300
+    pathway   septum cells=6  delay=5  recovery=300
+    ventricle left   cells=20 delay=3  recovery=300
+    join a:last node:first one-way
+    join node:last right:first one-way
+    join right:last septum:first
+    join septum:last left:first
+    rhythm a:first every=800
+    lead a:6
+    lead right:16
+    """)
+  expect draw(heart, Settings {}, 2000).contains("""
+    septum                            o====....           o====.
+                                       o===....            o===.
+                                       o===....            o===.
+    """)
 }
