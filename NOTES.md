@@ -23,6 +23,7 @@ None.
 - A wave has *spread* once it has fired 5 cells in a row of the lead's strand, apart from the lead's own. Cells of other strands don't count, and a row doesn't run on through a join.
 - A pulse that fires its cell just ahead of the heart's own wave (a fusion beat) is captured if its own wave still spreads, and is otherwise a missed capture. That goes for a pulse that's too weak to capture alone, too.
 - A wave has come round, and stops being an echo, when it reaches a cell that it fired on its way up from the ventricle, or that it spread to from there without crossing a one-way join. That includes a wave that turns back from a tired cell. If branches come up by separate ways, each is an echo, even at a cell that another has fired.
+- For the ladder's `^`, a one-way join counts as joining a pathway to an atrium whichever way it points.
 - Neither a blocked echo nor the response to the lead's own pulse counts as an ignored beat.
 - A *runaway* is 4 or more laps, in each of which a ventricular pulse's echo sets off the pulse that starts the next. Other beats may come in between. A pulse that the lower rate would have given at the same tick doesn't count.
 - A runaway's rate is in laps a minute, even if other pulses come within a lap.

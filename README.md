@@ -41,7 +41,7 @@ Each column is 40 ms. Here an early ventricular beat (`VS`) echoes up the node. 
     ! missed capture   ? ignored beat   ^ echo from the ventricle
     A cell fires: o the heart's own wave, * a paced wave, ^ an echo.  = excited  . recovering
 
-The outer rows are the voltage under each lead. The ladder between the markers has rows for the first, middle and last cells of each strand.
+The outer rows are the voltage under each lead. The ladder between the markers has rows for the first, middle and last cells of each strand. It only shows `^` in an atrium, or in a pathway that's joined to one, directly or through other pathways.
 
 An *echo* is a wave that has come up from a ventricle. Once it comes round to a cell that it has already fired, with no ventricle on the way, it's no longer an echo, until it next passes through a ventricle. So if an echo starts a flutter, only the first beat is an echo, and the rest are the atrium's own. A wave that comes up by two separate ways is an echo both times.
 

@@ -74,17 +74,35 @@ table phase_mark(phase: Phase) -> Char {
 
 // Call this once the run is over, with its length.
 pub fn Traces.mark_firings(edit self, firings: [Firing], heart: Heart, ticks: Tick) {
+  is_atrial_side = atrial_side(heart)
   for edit rung in @rungs {
-    is_ventricular = heart.strands[rung.site.strand].chamber == :ventricle
+    shows_echoes = is_atrial_side[rung.site.strand]
     for firing in firings {
       if firing.site != rung.site or firing.tick >= ticks { continue }
-      rung.marks[firing.tick / ticks_per_column] = firing_mark(firing.wave, is_ventricular)
+      rung.marks[firing.tick / ticks_per_column] = firing_mark(firing.wave, shows_echoes)
     }
   }
 }
 
-fn firing_mark(wave: Wave, is_ventricular: Bool) -> Char {
-  if wave.is_echo() and not is_ventricular { return '^' }
+// For each strand, whether it's an atrium, or a pathway that's joined to one in either direction,
+// directly or through other pathways.
+fn atrial_side(heart: Heart) -> List<Bool> {
+  var found = heart.strands.map(strand => strand.chamber == :atrium)
+  links = heart.joins.flat_map(join => [
+    (join.from.strand, join.to.strand),
+    (join.to.strand, join.from.strand),
+  ])
+  loop {
+    (_, next) = links.first_where(((near, far)) => {
+      found[near] and not found[far] and heart.strands[far].chamber is none
+    }) else return found
+
+    found[next] = true
+  }
+}
+
+fn firing_mark(wave: Wave, shows_echoes: Bool) -> Char {
+  if wave.is_echo() and shows_echoes { return '^' }
   if wave.source is :pulse(_) { '*' } else { 'o' }
 }
 
