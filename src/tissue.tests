@@ -172,3 +172,24 @@ test "however two recoveries line up with a second stimulus, each firing has the
     expect firing.wave.started == if firing.tick < again.at { 0 } else { again.at }
   }
 }
+
+// Many processors take tens of times as long over a number that's too small to be held normally.
+fn is_normal(number: F64) -> Bool { number == 0.0 or number.abs() >= F64.smallest_normal() }
+
+// A voltage shrinks with time in a strand that's left alone, and with distance ahead of a wave.
+test "however a strand is stirred and then left, none of its numbers becomes slow to work with" (
+  delays: (Delay, Delay),
+  recovery: u8,
+  strength: Millivolts,
+  is_one_way: Bool,
+) {
+  set_time_limit(120s)
+  (length, ticks) = each((2, 40_000), (300, 100))
+  strands = [strand(2, delays.0, 150 + Int(recovery)), strand(length, delays.1, 150)]
+  var tissue = Tissue(strands, [Join { from: site(0, 1), to: site(1, 0), is_one_way }])
+  tissue.stimulate(site(0, 0), max_millivolts - strength, Wave { source: :extra_beat, started: 0 })
+  for now in 0..ticks {
+    _ = tissue.advance(now)
+    expect tissue.cells.all(cell => is_normal(cell.voltage) and is_normal(cell.fatigue))
+  }
+}
