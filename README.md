@@ -170,6 +170,7 @@ The last two rest on which wave fired each cell, and whether it was an echo, and
 
 ## What's only tested
 - The tissue: that it stays stable, that a wave's speed is within 15% of `delay`, and that a second wave passes at 130% of `recovery`, in a uniform strand with a `recovery` of up to 600.
+- That a strand that stays quiet doesn't slow a run down, and that a run with many loops takes time in proportion to its length.
 - That one beat in a rested heart fires every cell that it has a way to, on generated hearts.
 - That a cell that hasn't recovered passes nothing across a join, even while it's still excited.
 - That an `extra` fires its cell if it has recovered, and otherwise changes nothing, on generated hearts.

@@ -28,6 +28,10 @@ const passing_ticks = 75
 // Above this fatigue, a cell can't be relied on to pass a wave along.
 const rested_fatigue = 0.025
 
+// A voltage or a fatigue that's smaller than this is taken for 0. Otherwise a resting cell's would
+// sink into the subnormal floats, which are very slow. It's far too small to move any firing.
+const negligible = 1e-200
+
 // The step is sized to keep the equations stable under a stimulus of up to this strength.
 pub const max_millivolts = 7500
 
@@ -210,6 +214,8 @@ pub fn Tissue.advance(edit self, now: Tick) -> List<Firing> {
 
   earlier = @log.firings.size
   for edit cell in @cells {
+    if cell.voltage.abs() < negligible { cell.voltage = 0.0 }
+    if cell.fatigue.abs() < negligible { cell.fatigue = 0.0 }
     cell.spike = if cell.stage == :ready { 0.0 } else { cell.stimulus }
     is_due = cell.is_beating or cell.voltage > firing_voltage
     cell.stimulus = 0.0
