@@ -262,9 +262,13 @@ fn Cell.inflow(self, voltage_of: fn(Size) -> F64) -> F64 {
 // recovered, since by the end of its first ready tick it may have risen above its charger.
 fn Tissue.follow_waves(edit self) {
   for index in 0..@cells.size {
-    if @cells[index].stage != :passing and @cells[index].voltage > charging_voltage {
-      @cells[index].front = @charging_front(index)
-    }
+    cell = @cells[index]
+    if cell.stage == :passing or cell.voltage <= charging_voltage { continue }
+
+    // Most of these cells are just falling back from their own firing, and nothing is charging
+    // them.
+    if cell.stage != :ready and @charger(cell) is none { continue }
+    @cells[index].front = @charging_front(index)
   }
 }
 
