@@ -164,9 +164,10 @@ These hold for any heart and any settings that are accepted, with the defences a
 - **The log shows each atrial pulse that `ncap` left out.** A `VP` is marked exactly if it came with no atrial event before it, though one was due with `ncap` off. That the strip notes it and a sweep counts it is only tested.
 - **No cell fires twice within its strand's `recovery`,** whatever stimulates it or is joined to it. That a cell passes on just one wave for each firing, and none in between, is only tested.
 - **A pulse is called captured if its wave fired 5 cells in a row of the lead's strand, apart from the lead's own, and is otherwise called missed.**
-- **Every runaway that's found is 4 or more laps, end to end.** In each lap, the device sensed a `VP`'s echo in the atrium, and answered with the next `VP`, sooner than the lower rate called for. That every runaway is found is only tested, and so is whether a loop is the heart's own.
+- **Every runaway that's found is 4 or more laps, end to end.** In each lap, the device sensed a `VP`'s echo in the atrium, and answered with the next `VP`, sooner than the lower rate called for. That every runaway is found is only tested.
+- **Each loop that's found is either blamed on the device or called the heart's own, and never both.** That it's given to the right one is only tested.
 
-The last two rest on which wave fired each cell, and whether it was an echo, and working that out is only tested. So are the usual AV delay after an `AS`, the ventricular refractory period, which beats are called echoes or ignored, the totals and the printed text. The proofs don't rule out a panic: indexes and sums are checked as the program runs.
+The last three rest on which wave fired each cell, and whether it was an echo, and working that out is only tested. So are the usual AV delay after an `AS`, the ventricular refractory period, which beats are called echoes or ignored, the totals and the printed text. The proofs don't rule out a panic: indexes and sums are checked as the program runs.
 
 ## What's only tested
 - The tissue: that it stays stable, that a wave's speed is within 15% of `delay`, and that a second wave passes at 130% of `recovery`, in a uniform strand with a `recovery` of up to 600.

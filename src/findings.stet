@@ -35,8 +35,11 @@ pub fn find(recording: Recording, heart: Heart) -> Findings {
     is_runaway(found, recording.entries, recording.settings.lower_rate)
   }
 
-  // A loop that's called the heart's own isn't blamed on the device.
+  // A loop that's called the heart's own isn't blamed on the device, and every other one is.
   claim every found in result.runaways { not result.own_pulses.has(found.laps[3].to) }
+  claim every found in runaway.runaways(recording.entries, recording.settings.lower_rate) {
+    result.runaways.has(found) or result.own_pulses.has(found.laps[3].to)
+  }
 
   responses = capture.responses(recording.firings, heart)
   var annotations = List<Annotation>()
