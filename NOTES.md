@@ -1,7 +1,7 @@
 # Notes
 
 ## Open questions
-None.
+1. **If a wave forks on its way up, and its slower branch fires cells that the quicker one already has, is that second beat an echo?** The ticket ends an echo when it "comes round" to a cell that it has fired. This beat hasn't gone round anything, and did come up from the ventricle, so for now it's an echo, and a runaway that it keeps going is reported. Is that what's wanted?
 
 ## What must always hold
 1. The device never paces faster than its upper rate, in either chamber, whatever its defences do.
