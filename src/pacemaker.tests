@@ -361,7 +361,7 @@ fn Countdowns.load(edit self, marker: Marker, settings: Settings) {
   }
 }
 
-// Adds the defences as NOTES.md words them, with a count and the log to look back at.
+// Adds the defences as README.md and NOTES.md word them, with a count and the log to look back at.
 type Model {
   settings: Settings,
   timers: Countdowns,
