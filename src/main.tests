@@ -3,13 +3,78 @@ import server/scenarios { CommandResult, run_command, start_command, write_file 
 import ./printouts
 import ./samples { Sample }
 
+// A ventricular beat comes up to the atrium by two separate ways.
+const forked = """
+  atrium    a     cells=12 delay=4  recovery=150
+  pathway   quick cells=12 delay=10 recovery=300
+  pathway   slow  cells=40 delay=10 recovery=300
+  ventricle v     cells=12 delay=3  recovery=280
+  join v:first quick:first one-way
+  join v:first slow:first one-way
+  join quick:last a:last one-way
+  join slow:last a:last one-way
+  extra v:last at=100
+  lead a:6
+  lead v:6
+  """
+
+// A ventricular beat comes up to the atrium once, and then circles it.
+const ring = """
+  atrium    ring cells=40 delay=10 recovery=200
+  pathway   node cells=10 delay=12 recovery=20000
+  ventricle v    cells=14 delay=3  recovery=280
+  join ring:last ring:first one-way
+  join v:first node:last one-way
+  join node:first ring:10 one-way
+  extra v:last at=100
+  lead ring:8
+  lead v:8
+  """
+
+const stray_join = """
+  atrium a cells=20 delay=4 recovery=220
+  ventricle v cells=20 delay=3 recovery=280
+  join a:last node:first
+  lead a:6
+  lead v:16
+  """
+
 fn with_hearts(scene: fn()) {
   scenarios.run(main, autostart: false, () => {
     for sample in Sample.all { write_file(sample.name, sample.description()) }
+    write_file("forked", forked)
+    write_file("ring", ring)
+    write_file("stray_join", stray_join)
     write_file("broken", "# A strand with no cells\natrium top delay=4")
     write_file("empty", "")
     write_file("binary", [0xff, 0xfe])
     scene()
+  })
+}
+
+const expected_pages = embed "expected/"
+
+test "each command prints its whole page, byte for byte" with scenarios {
+  (arguments, file) = each(
+    ("strip early_beat --seconds 6", "early-beat.txt"),
+    (
+      "strip early_beat --seconds 2 --set blanking=0 --set vrp=0 --set atrial-output=100",
+      "own-pulses.txt",
+    ),
+    ("strip forked --seconds 2", "forked.txt"),
+    ("strip ring --seconds 2", "ring.txt"),
+    ("sweep echo", "default-sweep.txt"),
+    (
+      "sweep early_beat --seconds 3 --vary ventricular-output=0,2500 --vary av-delay=180,1000 "
+        + "--vary pavb=10..30:10",
+      "three-axes.txt",
+    ),
+    ("settings", "settings.txt"),
+  )
+  (_, page) =
+    expected_pages.first_where(((name, _)) => name == file) else panic("{file} is missing")
+  with_hearts(() => {
+    expect run_command(arguments) == CommandResult { exit_code: 0, stdout: page.utf8_lossy() }
   })
 }
 
@@ -77,6 +142,7 @@ test "bad input is explained, and exits with 2" with scenarios {
   (arguments, message) = each(
     ("strip missing", "\"missing\": no such file or folder"),
     ("strip broken", "broken:2: cells= is missing"),
+    ("strip stray_join", "stray_join:3: no strand node is described above"),
     ("strip empty", "empty: there's no lead in an atrium"),
     ("strip echo --set pvrap=1", "there's no setting pvrap (`pacer settings` lists them)"),
     ("strip echo --set pvarp=-1", "pvarp has to be 0 or more"),
