@@ -1,11 +1,11 @@
 import ./description
+import ./runs { recorded }
 import ./samples { Sample }
 import ./settings { Settings }
-import ./simulation
 
 // What became of each ventricular pulse.
 fn misses(heart: Heart, settings: Settings, ticks: Tick) -> List<Miss?> {
-  recording = simulation.record(heart, settings, ticks, (_, _) => {})
+  recording = recorded(heart, settings, ticks)
   found = responses(recording.firings, heart)
   recording.entries.filter(entry => entry.marker.label() == "VP").map(pulse => found.miss(pulse))
 }
@@ -22,7 +22,7 @@ test "a pulse in the last tick of a run is given time to spread" {
 
 test "the strongest pulse can't fire a cell that hasn't recovered" {
   heart = Sample.early_beat.heart()
-  recording = simulation.record(heart, Settings { ventricular_output: 7500 }, 2100, (_, _) => {})
+  recording = recorded(heart, Settings { ventricular_output: 7500 }, 2100)
   expect not responses(recording.firings, heart).fired.has((:ventricle, 2000))
   expect misses(heart, Settings { ventricular_output: 7500 }, 2100) == [none, some(:not_recovered)]
 }
@@ -30,7 +30,7 @@ test "the strongest pulse can't fire a cell that hasn't recovered" {
 test "a pulse can fire a cell that's still tired when its time is up, and isn't captured" {
   heart = Sample.early_beat.heart()
   every_300 = Settings { lower_rate: 200, upper_rate: 200 }
-  recording = simulation.record(heart, every_300, 700, (_, _) => {})
+  recording = recorded(heart, every_300, 700)
   expect responses(recording.firings, heart).fired.has((:ventricle, 600))
   expect misses(heart, every_300, 700) == [none, some(:not_recovered)]
 }
@@ -61,7 +61,7 @@ test "a pulse that's met on both sides in a ring hasn't spread, wherever the rin
     lead v:{lead}
     """)
   settings = Settings { lower_rate: 120 }
-  firings = simulation.record(heart, settings, 501, (_, _) => {}).firings
+  firings = recorded(heart, settings, 501).firings
   expect firings.count(firing => firing.wave.source == :pulse(:ventricle)) == 3
   expect misses(heart, settings, 501) == [some(:no_spread)]
 }

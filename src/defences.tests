@@ -1,7 +1,6 @@
 // These tests put whole hearts under the defences. pacemaker.tests tries the device on its own.
-import ./description
 import ./printouts
-import ./samples { Sample }
+import ./samples { Sample, beats_at, unjoined }
 import ./strip
 import ./sweep { Axis }
 
@@ -28,19 +27,8 @@ test "a defence's note comes after another on the same marker" {
     """)
 }
 
-// Two chambers with nothing between them, and these lines to make them beat.
-fn unjoined(beats: Str) -> Text {
-  """
-    atrium atrium cells=20 delay=4 recovery=220
-    ventricle ventricle cells=20 delay=3 recovery=280
-    {beats}
-    lead atrium:6
-    lead ventricle:16
-    """
-}
-
 test "a fast atrium is tested, and loses no beat" {
-  heart = description.parse(unjoined("rhythm atrium:first every=522"))
+  heart = unjoined("rhythm atrium:first every=522")
   expect printouts.prose(strip.draw(heart, Settings { loop_beats: 4 }, 6000)) == """
     lower-rate=60 upper-rate=120 av-delay=180 pvarp=300 vrp=250
     blanking=60 pvab=100 pavb=30 atrial-output=2500 ventricular-output=2500
@@ -74,11 +62,9 @@ test "a runaway is tested, and then broken" {
     """
 }
 
-fn atrial_beats(ticks: [Tick]) -> Text { ticks.map(at => "extra atrium:6 at={at}").join("\n") }
-
 test "an uneven atrium is taken for a loop if its waits differ by 24 ms, and not by 25" {
-  beats = atrial_beats([300, 850, 1400, 2025, 2575, 3125, 3749, 4299, 4849])
-  heart = description.parse(unjoined(beats))
+  beats = beats_at([300, 850, 1400, 2025, 2575, 3125, 3749, 4299, 4849])
+  heart = unjoined(beats)
   page = strip.draw(heart, Settings { loop_beats: 2, loop_window: 450 }, 6000)
   expect printouts.prose(page) == """
     lower-rate=60 upper-rate=120 av-delay=180 pvarp=300 vrp=250
@@ -98,7 +84,7 @@ test "an uneven atrium is taken for a loop if its waits differ by 24 ms, and not
 }
 
 test "a test near the upper rate can cost a beat" {
-  heart = description.parse(unjoined("rhythm atrium:first every=505"))
+  heart = unjoined("rhythm atrium:first every=505")
   expect strip.draw(heart, Settings {}, 4000).contains("Ignored beats    0\n")
   expect strip.draw(heart, Settings { loop_beats: 4 }, 4000)
     .contains("  3.554 s  AR?  ignored beat")
@@ -139,7 +125,7 @@ test "a sweep shows what each defence does for a runaway" {
 }
 
 test "a blanked atrial beat doesn't keep a VS from being early" {
-  heart = description.parse(unjoined("{atrial_beats([1130, 1850])}\nextra ventricle:16 at=1500"))
+  heart = unjoined(beats_at([1130, 1850], [1500]))
   axes = [
     Axis { setting: :pvab, values: [130, 131] },
     Axis { setting: :pvc_pvarp, values: [0, 400] },
@@ -187,7 +173,7 @@ test "a loop is only broken if its returns are quick and the lower rate leaves r
 }
 
 test "a break alone keeps a run from being clean, and a test alone doesn't" {
-  heart = description.parse(unjoined(atrial_beats([300, 850, 1450])))
+  heart = unjoined(beats_at([300, 850, 1450]))
   base = Settings { loop_window: 450 }
   page = sweep.draw(heart, base, [Axis { setting: :loop_beats, values: [1, 2] }], 2000)
   expect printouts.table_cells(page).map(cell => cell.text) == ["B1", "ok"]

@@ -2,6 +2,7 @@
 import ./description
 import ./heart { Delay, Heart, Tick }
 import ./printouts
+import ./runs { recorded }
 import ./settings { Settings }
 import ./simulation { Entry, Recording }
 import ./strip
@@ -43,10 +44,6 @@ test "only the first beat of a flutter is an echo, and the device ignores half o
     """)
   expect strip.draw(heart, Settings {}, 9000)
     .contains("Ignored beats    11\nEchoes followed  1 of 1\n")
-}
-
-fn recorded(heart: Heart, settings: Settings, ticks: Tick) -> Recording {
-  simulation.record(heart, settings, ticks, (_, _) => {})
 }
 
 // What the atrial lead picked up of the waves that have been through a ventricle.

@@ -1,11 +1,11 @@
 import ./heart { Chamber }
+import ./runs { recorded }
 import ./samples { Sample }
 import ./settings { Settings }
-import ./simulation
 import ./trials { Trial, trial_ticks }
 
 fn findings_of(heart: Heart, settings: Settings, ticks: Tick) -> Findings {
-  find(simulation.record(heart, settings, ticks, (_, _) => {}), heart)
+  find(recorded(heart, settings, ticks), heart)
 }
 
 fn Findings.between(self, from: Tick, to: Tick) -> Text {
@@ -51,7 +51,7 @@ test "a pulse's wave that circles back to its lead is a new beat" {
 
 test "in any heart, the device's log matches what happened in the tissue" (trial: Trial) {
   heart = trial.heart()
-  recording = simulation.record(heart, trial.settings(), trial_ticks, (_, _) => {})
+  recording = recorded(heart, trial.settings(), trial_ticks)
   markers = recording.entries.map(entry => entry.marker)
   for chamber in Chamber.all {
     own = markers.filter(marker => marker.chamber == chamber)

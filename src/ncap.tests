@@ -1,10 +1,9 @@
 // These tests put whole hearts under ncap. pacemaker.tests tries the device on its own.
-import ./description
 import ./heart { Heart, Tick }
 import ./printouts
-import ./samples { Sample }
+import ./runs { recorded }
+import ./samples { Sample, beats_at, unjoined }
 import ./settings { Settings }
-import ./simulation
 import ./strip
 import ./sweep { Axis }
 import ./trials { Trial, trial_ticks }
@@ -14,8 +13,7 @@ const competing = Settings { lower_rate: 80, av_delay: 220 }
 
 // The pulses and sensed beats from tick `from` on.
 fn events(heart: Heart, settings: Settings, from: Tick, ticks: Tick) -> Text {
-  markers =
-    simulation.record(heart, settings, ticks, (_, _) => {}).entries.map(entry => entry.marker)
+  markers = recorded(heart, settings, ticks).entries.map(entry => entry.marker)
   shown = markers.filter(marker => marker.is_event() and marker.tick >= from)
   shown.map(marker => "{marker.label()}{marker.tick}").join(" ")
 }
@@ -86,17 +84,10 @@ test "too long an ncap leaves the pulse out, and the runaway starts after all" {
   expect printouts.table_cells(page).map(cell => cell.text) == ["R7 E8 M1", "ok", "ok", "R7 E8 L1"]
 }
 
-// Two chambers with nothing between them, which beat under their leads at these ticks.
+// The atrium recovers quickly, so that it can beat soon after a pulse, and be paced soon after
+// that.
 fn beating(atrial: [Tick], ventricular: [Tick]) -> Heart {
-  beats =
-    atrial.map(at => "extra atrium:6 at={at}") + ventricular.map(at => "extra ventricle:16 at={at}")
-  description.parse("""
-    atrium atrium cells=20 delay=4 recovery=150
-    ventricle ventricle cells=20 delay=3 recovery=280
-    {beats.join("\n")}
-    lead atrium:6
-    lead ventricle:16
-    """)
+  unjoined(beats_at(atrial, ventricular), atrial_recovery: 150)
 }
 
 const brisk = Settings { lower_rate: 100, ncap: 300 }

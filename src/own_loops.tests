@@ -4,6 +4,7 @@ import ./heart { ExtraBeat, Heart, Rhythm, Site, Tick }
 import ./printouts
 import ./report
 import ./runaway
+import ./runs { recorded }
 import ./samples { Sample }
 import ./settings { Settings }
 import ./simulation { Recording }
@@ -163,7 +164,7 @@ test "a loop is the device's exactly if it wouldn't echo 4 times without it" (ci
   heart = circuit.heart()
   settings = Settings { lower_rate: 40, av_delay: 180 - 8 * circuit.earliness }
   ticks = 5000 + 400 * circuit.length
-  recording = simulation.record(heart, settings, ticks, (_, _) => {})
+  recording = recorded(heart, settings, ticks)
   var notes = List<Text>(), spans = List<Text>()
   for found in runaway.runaways(recording.entries, settings.lower_rate) {
     fourth = found.laps[3].to

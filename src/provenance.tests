@@ -3,14 +3,11 @@
 import ./description
 import ./findings
 import ./heart { Chamber, Delay, ExtraBeat, Heart, Join, Site, Strand, Tick }
+import ./runs { recorded }
 import ./settings { Settings }
 import ./simulation { Recording }
 import ./tissue { Firing, Millivolts, Wave }
 import ./trials { Place, Trial, all_sites, downstream, feeders, trial_ticks }
-
-fn recorded(heart: Heart, settings: Settings, ticks: Tick) -> Recording {
-  simulation.record(heart, settings, ticks, (_, _) => {})
-}
 
 // The cells that could have charged this one. A fast strand charges several cells at once, and one
 // that a join drains may fire late or never, so the search goes on through cells that haven't

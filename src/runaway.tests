@@ -1,13 +1,10 @@
 import ./heart { Heart }
 import ./pacemaker { Marker }
+import ./runs { recorded }
 import ./samples { Sample }
 import ./settings { Settings }
 import ./simulation { Recording }
 import ./tissue { Wave }
-
-fn recorded(heart: Heart, settings: Settings, ticks: Tick) -> Recording {
-  simulation.record(heart, settings, ticks, (_, _) => {})
-}
 
 fn Recording.runaways(self) -> List<Runaway> { runaways(@entries, @settings.lower_rate) }
 

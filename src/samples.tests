@@ -1,6 +1,6 @@
-// The hearts that come with the program, for tests to share.
+// The hearts that come with the program, and a plainer one, for tests to share.
 import ./description
-import ./heart { Heart }
+import ./heart { Heart, Recovery, Tick }
 
 const healthy_bytes: [u8] = embed "../hearts/healthy.heart"
 const echo_bytes: [u8] = embed "../hearts/echo.heart"
@@ -19,6 +19,26 @@ pub fn Sample.description(self) -> Text {
 }
 
 // The heart, with any more lines added to its description.
-pub fn Sample.heart(self, more: Str = "") -> Heart {
-  description.parse(@description() + more) catch mistake { panic("{mistake.message}") }
+pub fn Sample.heart(self, more: Str = "") -> Heart { parsed(@description() + more) }
+
+// Two chambers with nothing between them, and these lines to make them beat.
+pub fn unjoined(beats: Str, atrial_recovery: Recovery = 220) -> Heart {
+  parsed("""
+    atrium atrium cells=20 delay=4 recovery={atrial_recovery}
+    ventricle ventricle cells=20 delay=3 recovery=280
+    {beats}
+    lead atrium:6
+    lead ventricle:16
+    """)
+}
+
+// The lines that make such a heart beat under its leads at these ticks.
+pub fn beats_at(atrial: [Tick], ventricular: [Tick] = []) -> Text {
+  lines =
+    atrial.map(at => "extra atrium:6 at={at}") + ventricular.map(at => "extra ventricle:16 at={at}")
+  lines.join("\n")
+}
+
+fn parsed(text: Str) -> Heart {
+  description.parse(text) catch mistake { panic("{mistake.message}") }
 }

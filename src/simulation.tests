@@ -1,10 +1,7 @@
 import ./description
+import ./runs { recorded }
 import ./samples { Sample }
 import ./trials { Place, Trial, all_sites, downstream, trial_ticks }
-
-fn recorded(heart: Heart, settings: Settings, ticks: Tick) -> Recording {
-  record(heart, settings, ticks, (_, _) => {})
-}
 
 fn Recording.labels(self) -> Text { @entries.map(entry => entry.marker.label()).join(" ") }
 
