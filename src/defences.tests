@@ -1,5 +1,5 @@
 // These tests put whole hearts under the defences. pacemaker.tests tries the device on its own.
-import ./printouts
+import ./printouts { heading, sweep_legend }
 import ./samples { Sample, beats_at, unjoined }
 import ./strip
 import ./sweep { Axis }
@@ -7,8 +7,7 @@ import ./sweep { Axis }
 test "a longer pvarp after an early beat blocks the echo that would start a runaway" {
   page = strip.draw(Sample.echo.heart(), Settings { pvc_pvarp: 400 }, 6000)
   expect printouts.prose(page) == """
-    lower-rate=60 upper-rate=120 av-delay=180 pvarp=300 vrp=250
-    blanking=60 pvab=100 pavb=30 atrial-output=2500 ventricular-output=2500
+    {heading()}
     pvc-pvarp=400
       4.110 s  VS  early beat: pvarp is 400 ms
       4.476 s  AR^  echo from the ventricle, blocked by a refractory period
@@ -30,8 +29,7 @@ test "a defence's note comes after another on the same marker" {
 test "a fast atrium is tested, and loses no beat" {
   heart = unjoined("rhythm atrium:first every=522")
   expect printouts.prose(strip.draw(heart, Settings { loop_beats: 4 }, 6000)) == """
-    lower-rate=60 upper-rate=120 av-delay=180 pvarp=300 vrp=250
-    blanking=60 pvab=100 pavb=30 atrial-output=2500 ventricular-output=2500
+    {heading()}
     loop-beats=4
       2.859 s  VP  loop test: put off by 50 ms
       5.469 s  VP  loop test: put off by 50 ms
@@ -46,8 +44,7 @@ test "a fast atrium is tested, and loses no beat" {
 
 test "a runaway is tested, and then broken" {
   expect printouts.prose(strip.draw(Sample.echo.heart(), Settings { loop_beats: 4 }, 9000)) == """
-    lower-rate=60 upper-rate=120 av-delay=180 pvarp=300 vrp=250
-    blanking=60 pvab=100 pavb=30 atrial-output=2500 ventricular-output=2500
+    {heading()}
     loop-beats=4
       4.476 s  AS^  echo from the ventricle, taken for an atrial beat
       6.709 s  VP  loop test: put off by 50 ms
@@ -67,8 +64,7 @@ test "an uneven atrium is taken for a loop if its waits differ by 24 ms, and not
   heart = unjoined(beats)
   page = strip.draw(heart, Settings { loop_beats: 2, loop_window: 450 }, 6000)
   expect printouts.prose(page) == """
-    lower-rate=60 upper-rate=120 av-delay=180 pvarp=300 vrp=250
-    blanking=60 pvab=100 pavb=30 atrial-output=2500 ventricular-output=2500
+    {heading()}
     loop-beats=2 loop-window=450
       1.630 s  VP  loop test: put off by 50 ms
       3.355 s  VP  loop test: put off by 50 ms
@@ -96,19 +92,13 @@ test "a blocked echo keeps a second beat from being early, so that one can start
   expect page.count("early beat") == 1 and page.contains("4 laps at 120/min, from 5.211 s")
 }
 
-const sweep_legend = """
-  R laps of runaway pacing   E echoes followed   I ignored beats   M missed captures
-  ok none of those   - not run, because the settings contradict each other
-  """
-
 test "a sweep shows what each defence does for a runaway" {
   axes = [
     Axis { setting: :pvc_pvarp, values: [0, 366, 367] },
     Axis { setting: :loop_beats, values: [0, 2, 8] },
   ]
   expect sweep.draw(Sample.echo.heart(), Settings {}, axes, 12_000) == """
-    lower-rate=60 upper-rate=120 av-delay=180 pvarp=300 vrp=250
-    blanking=60 pvab=100 pavb=30 atrial-output=2500 ventricular-output=2500
+    {heading()}
 
                loop-beats
     pvc-pvarp  0           2      8

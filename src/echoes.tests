@@ -1,7 +1,7 @@
 // These tests tell a wave that has come up from a ventricle from one that's going round without it.
 import ./description
 import ./heart { Delay, Heart, Tick }
-import ./printouts
+import ./printouts { heading }
 import ./runs { recorded }
 import ./settings { Settings }
 import ./simulation { Entry, Recording }
@@ -25,8 +25,7 @@ test "only the first beat of a flutter is an echo, and the device ignores half o
   ignored = "AR?  ignored beat: the atrium beat during a refractory period"
   page = strip.draw(heart, Settings {}, 3000)
   expect printouts.prose(page) == """
-    lower-rate=60 upper-rate=120 av-delay=180 pvarp=300 vrp=250
-    blanking=60 pvab=100 pavb=30 atrial-output=2500 ventricular-output=2500
+    {heading()}
       0.419 s  AS^  echo from the ventricle, taken for an atrial beat
       0.820 s  {ignored}
       1.625 s  {ignored}

@@ -1,6 +1,6 @@
 // These tests put whole hearts under ncap. pacemaker.tests tries the device on its own.
 import ./heart { Heart, Tick }
-import ./printouts
+import ./printouts { heading, sweep_legend }
 import ./runs { recorded }
 import ./samples { Sample, beats_at, unjoined }
 import ./settings { Settings }
@@ -21,8 +21,7 @@ fn events(heart: Heart, settings: Settings, from: Tick, ticks: Tick) -> Text {
 test "a pulse that waits after a blocked echo captures, and there's no runaway" {
   settings = Settings { ..competing, pvc_pvarp: 400, ncap: 300 }
   expect printouts.prose(strip.draw(Sample.echo.heart(), settings, 6000)) == """
-    lower-rate=80 upper-rate=120 av-delay=220 pvarp=300 vrp=250
-    blanking=60 pvab=100 pavb=30 atrial-output=2500 ventricular-output=2500
+    {heading("lower-rate=80 av-delay=220")}
     pvc-pvarp=400 ncap=300
       4.105 s  VS  early beat: pvarp is 400 ms
       4.440 s  AR^  echo from the ventricle, blocked by a refractory period
@@ -40,8 +39,7 @@ test "a pulse that waits after a blocked echo captures, and there's no runaway" 
 test "a pulse that doesn't wait long enough misses, and ncap's note comes last" {
   settings = Settings { ..competing, pvarp: 400, loop_window: 450, ncap: 200 }
   expect printouts.prose(strip.draw(Sample.echo.heart(), settings, 5000)) == """
-    lower-rate=80 upper-rate=120 av-delay=220 pvarp=400 vrp=250
-    blanking=60 pvab=100 pavb=30 atrial-output=2500 ventricular-output=2500
+    {heading("lower-rate=80 av-delay=220 pvarp=400")}
     loop-window=450 ncap=200
       4.440 s  AR^  echo from the ventricle, blocked by a refractory period
       4.640 s  AP!  missed capture: the cell under the lead hadn't recovered
@@ -60,8 +58,7 @@ test "ncap keeps both defences from being undone, and doesn't spoil a clean run"
   ]
   expect sweep.draw(Sample.echo.heart(), Settings { ..competing, loop_beats: 4 }, axes, 12_000)
     == """
-      lower-rate=80 upper-rate=120 av-delay=220 pvarp=300 vrp=250
-      blanking=60 pvab=100 pavb=30 atrial-output=2500 ventricular-output=2500
+      {heading("lower-rate=80 av-delay=220")}
       loop-beats=4
 
                  ncap
@@ -69,8 +66,7 @@ test "ncap keeps both defences from being undone, and doesn't spoil a clean run"
       0          R10 E12 M2 B2  R10 E12 M2 B2  R5 E6 B1
       400        R10 E10 M3 B2  R10 E10 M3 B2  ok
 
-      R laps of runaway pacing   E echoes followed   I ignored beats   M missed captures
-      ok none of those   - not run, because the settings contradict each other
+      {sweep_legend}
       B loop breaks
 
       Clean runs  1 of 6, each 12.000 s long
@@ -91,16 +87,12 @@ fn beating(atrial: [Tick], ventricular: [Tick]) -> Heart {
 }
 
 const brisk = Settings { lower_rate: 100, ncap: 300 }
-const brisk_heading = """
-  lower-rate=100 upper-rate=120 av-delay=180 pvarp=300 vrp=250
-  blanking=60 pvab=100 pavb=30 atrial-output=2500 ventricular-output=2500
-  """
 
 const ignored = "AR?  ignored beat: the atrium beat during a refractory period"
 
 test "a pulse that's due just as ncap ends has no note, and one that's due a tick sooner has" {
   expect printouts.prose(strip.draw(beating([720, 1321, 2040], []), brisk, 3000)) == """
-    {brisk_heading}
+    {heading("lower-rate=100")}
     ncap=300
       0.720 s  {ignored}
       1.321 s  {ignored}
@@ -117,7 +109,7 @@ test "a pulse that's due just as ncap ends has no note, and one that's due a tic
 test "a waiting pulse that an AS or a VS cancels has no note" {
   heart = beating([800, 1050, 2050], [2300])
   expect printouts.prose(strip.draw(heart, brisk, 3000)) == """
-    {brisk_heading}
+    {heading("lower-rate=100")}
     ncap=300
       0.800 s  {ignored}
       2.050 s  {ignored}
@@ -132,7 +124,7 @@ test "a waiting pulse that an AS or a VS cancels has no note" {
 
 test "a note counts from when the upper rate would have let the pulse come" {
   expect printouts.prose(strip.draw(beating([100, 360, 1425, 1585], [120]), brisk, 3000)) == """
-    {brisk_heading}
+    {heading("lower-rate=100")}
     ncap=300
       0.360 s  {ignored}
       0.660 s  AP  ncap: put off by 60 ms
@@ -149,7 +141,7 @@ test "a note counts from when the upper rate would have let the pulse come" {
 test "an AR before a ventricular pulse puts off the atrial pulse after it" {
   expect printouts.prose(strip.draw(beating([590], []), Settings { ..brisk, ncap: 500 }, 2000))
     == """
-      {brisk_heading}
+      {heading("lower-rate=100")}
       ncap=500
         0.590 s  {ignored}
         1.090 s  AP  ncap: put off by 70 ms
@@ -168,7 +160,7 @@ test "the response to the lead's own pulse starts ncap, if it isn't blanked" {
 test "a pulse that's left out is noted on its VP, and isn't a missed capture" {
   heart = beating([871], [])
   expect printouts.prose(strip.draw(heart, brisk, 2000)) == """
-    {brisk_heading}
+    {heading("lower-rate=100")}
     ncap=300
       0.871 s  {ignored}
       1.200 s  VP  ncap: atrial pulse left out
@@ -200,8 +192,7 @@ test "each VP that comes alone for want of room has a note, and the summary coun
   settings = Settings { ..competing, pvarp: 400, ncap: 450 }
   blocked = "AR^  echo from the ventricle, blocked by a refractory period"
   expect printouts.prose(strip.draw(Sample.echo.heart(), settings, 6000)) == """
-    lower-rate=80 upper-rate=120 av-delay=220 pvarp=400 vrp=250
-    blanking=60 pvab=100 pavb=30 atrial-output=2500 ventricular-output=2500
+    {heading("lower-rate=80 av-delay=220 pvarp=400")}
     ncap=450
       4.440 s  {blocked}
       4.855 s  VP  ncap: atrial pulse left out
@@ -227,8 +218,7 @@ test "a sweep tells a setting that stops atrial pacing from a real cure" {
     300    E4 B1  E7 B2 L1
     400    ok     L6
 
-    R laps of runaway pacing   E echoes followed   I ignored beats   M missed captures
-    ok none of those   - not run, because the settings contradict each other
+    {sweep_legend}
     B loop breaks
     L atrial pulses left out
 

@@ -1,7 +1,7 @@
 // These tests tell the loops that the heart would keep going by itself from the device's runaways.
 import ./description
 import ./heart { ExtraBeat, Heart, Rhythm, Site, Tick }
-import ./printouts
+import ./printouts { heading }
 import ./report
 import ./runaway
 import ./runs { recorded }
@@ -29,8 +29,7 @@ fn with_way_back(length: Size) -> Heart {
 test "the heart's own loop gets a note, and its echoes are like any others" {
   page = strip.draw(Sample.own.heart(), Settings {}, 3000)
   expect printouts.prose(page) == """
-    lower-rate=60 upper-rate=120 av-delay=180 pvarp=300 vrp=250
-    blanking=60 pvab=100 pavb=30 atrial-output=2500 ventricular-output=2500
+    {heading()}
       0.665 s  {followed}
       1.212 s  {followed}
       1.759 s  {followed}

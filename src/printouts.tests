@@ -1,4 +1,28 @@
 // Reads a sweep's table and a strip's summary as a person would, so that tests can compare them.
+// It also has the parts that many pages share, written out apart from the code that prints them.
+
+const default_heading = """
+  lower-rate=60 upper-rate=120 av-delay=180 pvarp=300 vrp=250
+  blanking=60 pvab=100 pavb=30 atrial-output=2500 ventricular-output=2500
+  """
+
+// The first two lines of a page, with any changes to them, such as "pvarp=400 vrp=0".
+pub fn heading(changes: Str = "") -> Text {
+  var lines: Text = default_heading
+  for change in changes.words() {
+    (name, _) = change.cut('=')
+    usual = default_heading.words().first_where(word => word.starts_with("{name}="))
+      else panic("{name} isn't in those lines")
+    lines = lines.replace(usual, change)
+  }
+
+  lines
+}
+
+pub const sweep_legend = """
+  R laps of runaway pacing   E echoes followed   I ignored beats   M missed captures
+  ok none of those   - not run, because the settings contradict each other
+  """
 
 // One cell of a table, with every setting that the page gives for it, as `--set` would take them.
 pub data Cell { settings: List<(Text, Int)>, text: Text }
@@ -10,8 +34,8 @@ fn columns(line: Str) -> List<Text> {
 }
 
 pub fn table_cells(page: Str) -> List<Cell> {
-  [heading, grid, ..] = page.split_text("\n\n").list() else panic("a sweep has a table")
-  fixed: List<(Text, Int)> = heading.words().map(word => {
+  [top, grid, ..] = page.split_text("\n\n").list() else panic("a sweep has a table")
+  fixed: List<(Text, Int)> = top.words().map(word => {
     (name, some(value)) = word.cut('=') else panic("{word} isn't a setting")
     ("{name}", number(value))
   })

@@ -1,4 +1,4 @@
-import ./printouts
+import ./printouts { sweep_legend }
 import ./runaway { Lap, Runaway }
 import ./samples { Sample }
 import ./strip
@@ -26,7 +26,7 @@ test "the table shows which pvarp stops the runaway" {
     50          -      -    -
     120         R4 E6  E1   ok
 
-    {legend}
+    {sweep_legend}
 
     Clean runs  1 of 3, each 7.000 s long
 
