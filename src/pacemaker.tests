@@ -1,16 +1,5 @@
-type Signal = (Tick, Chamber)
-
-fn markers_after(settings: Settings, signals: [Signal], ticks: Tick) -> List<Marker> {
-  var device = Pacemaker(settings)
-  for now in 1..=ticks {
-    _ = device.tick()
-    for (at, chamber) in signals {
-      if at == now { _ = device.hear(chamber) }
-    }
-  }
-
-  device.markers
-}
+// Examples of the device on its own. pacemaker_trials.tests tries it on generated signals.
+import ./runs { Signal, markers_after }
 
 fn channel(signals: [Signal], ticks: Tick, settings: Settings = Settings {}) -> Text {
   words = markers_after(settings, signals, ticks).map(marker => {
@@ -235,316 +224,4 @@ test "ncap isn't blamed for a pulse that the upper rate leaves no room for" {
   signals: [Signal] = [(320, :ventricle), (500, :atrium)]
   expect channel(signals, 820, settings) == "AP320 VS320 AR500 VP820"
   expect markers_after(settings, signals, 820).all(marker => not marker.lacks_atrial_pulse)
-}
-
-// Short periods and gaps, so that generated signals often land on the edges of each.
-type Short = Int where 0 <= it <= 12
-type Quick = Int where 2000 <= it <= 20_000
-type Trial { rates: (Quick, Quick), periods: [Short; 8], gaps: List<(Short, Chamber)> }
-
-fn Trial.settings(self) -> Settings {
-  [av_delay, pvarp, vrp, blanking, pvab, pavb, pvc_pvarp, ncap] = @periods
-  lower_rate = min(@rates.0, @rates.1)
-  Settings {
-    lower_rate,
-    upper_rate: max(@rates.0, @rates.1),
-    av_delay: 1 + av_delay % (60_000 / lower_rate - 1),
-    pvarp,
-    vrp,
-    blanking,
-    pvab,
-    pavb,
-    pvc_pvarp,
-    ncap,
-  }
-}
-
-fn Trial.signals(self) -> List<Signal> {
-  var signals = List<Signal>(), at = 1
-  for (gap, chamber) in @gaps {
-    at += gap
-    signals.push((at, chamber))
-  }
-
-  signals
-}
-
-test "leaving out the blanked and refractory signals changes nothing that the device does" (
-  trial: Trial,
-) {
-  // With pvc-pvarp on, an AR decides whether a VS is early, and with ncap on, when an AP comes.
-  settings = Settings { ..trial.settings(), pvc_pvarp: 0, ncap: 0 }
-  events = markers_after(settings, trial.signals(), 400).filter(marker => marker.is_event())
-  sensed: List<Signal> =
-    events.filter(event => event.kind == :sensed).map(event => (event.tick, event.chamber))
-  expect markers_after(settings, sensed, 400) == events
-}
-
-test "leaving out the blanked signals and each VR changes no defence either" (trial: Trial) {
-  kept = markers_after(trial.settings(), trial.signals(), 400)
-    .filter(marker => marker.is_event() or marker.label() == "AR")
-  expect markers_after(trial.settings(), signals_in(kept), 400) == kept
-}
-
-// Counts each timer down, as a device's firmware would.
-type Countdowns {
-  escape: Int,
-  av: Int? = none,
-  atrial_limit: Int = 0,
-  ventricular_limit: Int = 0,
-  atrial_deaf: Int = 0,
-  ventricular_deaf: Int = 0,
-  atrial_refractory: Int = 0,
-  ventricular_refractory: Int = 0,
-  ncap: Int = 0,
-  held: Int = 0,  // For how many ticks ncap has held back a pulse that's due.
-}
-
-fn ticks_for(rate: Int) -> Int { (60_000 + rate - 1) / rate }
-
-fn Countdowns.tick(edit self, settings: Settings) -> Chamber? {
-  @escape -= 1
-  @av = @av.map(left => left - 1)
-  @atrial_limit -= 1
-  @ventricular_limit -= 1
-  @atrial_deaf -= 1
-  @ventricular_deaf -= 1
-  @atrial_refractory -= 1
-  @ventricular_refractory -= 1
-  @ncap -= 1
-  if @escape == 0 or (@av is some(left) and left <= 0 and @ventricular_limit <= 0) {
-    return :ventricle
-  }
-
-  is_due = @av is none and @escape <= settings.av_delay and @atrial_limit <= 0
-  if not is_due { return none }
-  if @ncap > 0 {
-    @held += 1
-    return none
-  }
-
-  if @held == 0 or @escape >= 30 { :atrium } else { none }
-}
-
-fn Countdowns.judge(self, chamber: Chamber) -> Kind {
-  (deaf, is_refractory) = match chamber {
-    :atrium => (@atrial_deaf, @atrial_refractory > 0 or @av is not none)
-    :ventricle => (@ventricular_deaf, @ventricular_refractory > 0)
-  }
-
-  if deaf > 0 { :blanked } else if is_refractory { :refractory } else { :sensed }
-}
-
-fn Countdowns.load(edit self, marker: Marker, settings: Settings) {
-  if marker.label() == "AR" { @ncap = settings.ncap }
-  if marker.kind is :blanked | :refractory { return }
-  @held = 0
-  if marker.chamber == :atrium {
-    @av = settings.av_delay
-    @atrial_limit = ticks_for(settings.upper_rate)
-    @atrial_deaf = max(@atrial_deaf, settings.blanking)
-    if marker.kind == :paced { @ventricular_deaf = max(@ventricular_deaf, settings.pavb) }
-  } else {
-    @av = none
-    @escape = ticks_for(settings.lower_rate)
-    @ventricular_limit = ticks_for(settings.upper_rate)
-    @atrial_deaf = max(@atrial_deaf, settings.pvab)
-    @ventricular_deaf = max(@ventricular_deaf, settings.blanking)
-    @atrial_refractory = match marker.defence {
-      none => settings.pvarp
-      some(:early_beat) => settings.pvc_pvarp
-      some(:loop_test) => settings.pvarp - 50
-      some(:loop_break) => settings.loop_window
-    }
-
-    @ventricular_refractory = settings.vrp
-  }
-}
-
-// Adds the defences as README.md and NOTES.md word them, with a count and the log to look back at.
-type Model {
-  settings: Settings,
-  timers: Countdowns,
-  log: List<Marker> = [],
-  events: List<Marker> = [],
-  count: Int = 0,
-  coming: Defence? = none,
-}
-
-fn Model.new(settings: Settings) -> Model {
-  Model { settings, timers: Countdowns { escape: ticks_for(settings.lower_rate) } }
-}
-
-// The wait of the event that's this many before the latest, if it was a quick return.
-fn Model.wait(self, back: Int) -> Int? {
-  beat = try @events.get(@events.size - 1 - back)
-  pulse = try @events.get(@events.size - 2 - back)
-  if pulse.label() != "VP" or beat.label() != "AS" { return none }
-  if beat.tick - pulse.tick < @settings.loop_window { beat.tick - pulse.tick } else { none }
-}
-
-fn Model.watch(edit self, event: Marker) {
-  follows_test = @events.last()?.defence == :loop_test
-  @events.push(event)
-  @coming = none
-  wait = @wait(0) else {
-    if event.label() != "VP" or @wait(1) is none { @count = 0 }
-    return
-  }
-
-  if follows_test {
-    prompting = @wait(2) else panic("a test follows a quick return")
-    if (wait - prompting).abs() < 25 { @coming = :loop_break }
-    return
-  }
-
-  @count += 1
-  if @count != @settings.loop_beats { return }
-  @count = 0
-  usual = max(@timers.av else 0, @timers.ventricular_limit)
-  if @timers.escape - usual < 50 { return }
-  @timers.av = usual + 50
-  @coming = :loop_test
-}
-
-fn Model.is_early(self) -> Bool {
-  for marker in reverse @log {
-    match marker.label() {
-      "AP" | "AS" | "AR" => return false
-      "VP" | "VS" => break
-      else => {}
-    }
-  }
-
-  true
-}
-
-fn Model.mark(edit self, take marker: Marker) {
-  if marker.label() == "VS" and @is_early() and @settings.pvc_pvarp > @settings.pvarp {
-    marker.defence = :early_beat
-  }
-
-  if marker.label() == "VP" { marker.defence = @coming }
-  if marker.label() == "AP" { marker.ncap_delay = @timers.held }
-  if marker.label() == "VP" { marker.lacks_atrial_pulse = @timers.held > 0 }
-  @timers.load(marker, @settings)
-  if marker.is_event() { @watch(marker) }
-  @log.push(marker)
-}
-
-fn Model.step(edit self, tick: Tick, signals: [Signal]) {
-  if @timers.tick(@settings) is some(chamber) { @mark(Marker { tick, chamber, kind: :paced }) }
-  for (at, chamber) in signals {
-    if at == tick {
-      @mark(Marker { tick, chamber, kind: @timers.judge(chamber) })
-    }
-  }
-}
-
-test "agrees with a model whose timers count down" (trial: Trial) {
-  signals = trial.signals()
-  var model = Model(trial.settings())
-  for tick in 1..=400 { model.step(tick, signals) }
-  expect markers_after(trial.settings(), signals, 400) == model.log
-}
-
-// Random signals seldom make a loop, so here each ventricular event is answered by an atrial signal
-// and sometimes a stray one. Times are near multiples of 25, so they often land on a rule's edge.
-type Fifth = Int where 0 <= it <= 4
-type Nudge = Int where -1 <= it <= 1
-type Span { steps: Fifth, nudge: Nudge }
-
-fn Span.ticks(self) -> Tick { max(25 * @steps + @nudge, 0) }
-
-type Choice = Int where 0 <= it < 10
-type LoopTrial { spans: [Span; 8], loop_beats: Fifth, answers: [(Choice, Span); 30] }
-
-// The time that an atrial signal usually takes to follow a ventricular event.
-const usual_wait = 100
-
-fn LoopTrial.settings(self) -> Settings {
-  [upper, room, av_delay, pvarp, pvc_pvarp, window, vrp, pvab] =
-    @spans.map(span => span.ticks()) else panic("there are eight spans")
-  Settings {
-    lower_rate: 60_000 / (175 + upper + room),
-    upper_rate: 60_000 / (100 + upper),
-    av_delay: 1 + av_delay / 2,
-    pvarp,
-    vrp,
-    blanking: 10,
-    pvab: pvab / 2,
-    pvc_pvarp: 2 * pvc_pvarp,
-    loop_beats: (@loop_beats + 1) % 5,  // Small values are drawn most, and 0 would be off.
-    loop_window: usual_wait + 25 + window,
-  }
-}
-
-const loop_ticks = 4000
-
-fn LoopTrial.modeled(self) -> List<Marker> {
-  var model = Model(@settings()), pending = List<Signal>(), beats = 0
-  for tick in 1..=loop_ticks {
-    model.step(tick, pending)
-    last = model.events.last() else continue
-    if last.tick != tick or last.chamber != :ventricle { continue }
-    (choice, span) = @answers[beats % @answers.size]
-    beats += 1
-    wait = if choice is 4..=6 { usual_wait - 50 + span.ticks() } else { usual_wait }
-    pending = [(tick + wait, :atrium)]
-    if choice == 7 { pending.push((tick + 1 + span.ticks(), :atrium)) }
-    if choice == 8 { pending.push((tick + 1 + 2 * span.ticks(), :ventricle)) }
-  }
-
-  model.log
-}
-
-fn signals_in(markers: [Marker]) -> List<Signal> {
-  markers.filter(marker => marker.kind != :paced).map(marker => (marker.tick, marker.chamber))
-}
-
-test "agrees with the model when its beats are answered, as in a loop" (trial: LoopTrial) {
-  expected = trial.modeled()
-  expect markers_after(trial.settings(), signals_in(expected), loop_ticks) == expected
-}
-
-test "leaving out the blanked signals changes no test or break" (trial: LoopTrial) {
-  markers = markers_after(trial.settings(), signals_in(trial.modeled()), loop_ticks)
-  kept = markers.filter(marker => marker.kind != :blanked)
-  expect markers_after(trial.settings(), signals_in(kept), loop_ticks) == kept
-}
-
-// The trials above never leave room for a pulse that's put off. Here the AV delay is often long
-// enough, and most signals fall in pvarp.
-type NcapTrial { spans: [Span; 5], gaps: [(Span, Choice); 40] }
-
-fn NcapTrial.settings(self) -> Settings {
-  [room, av_delay, pvarp, ncap, pvab] =
-    @spans.map(span => span.ticks()) else panic("there are five spans")
-  Settings {
-    lower_rate: 300,
-    upper_rate: 60_000 / (200 - room),
-    av_delay: 130 - av_delay,
-    pvarp: 50 + pvarp,
-    vrp: 50,
-    blanking: 10,
-    pvab: pvab / 2,
-    ncap: 55 + ncap,
-  }
-}
-
-fn NcapTrial.signals(self) -> List<Signal> {
-  var signals = List<Signal>(), at = 0
-  for (gap, choice) in @gaps {
-    at += 25 + 2 * gap.ticks()
-    signals.push((at, if choice < 8 { :atrium } else { :ventricle }))
-  }
-
-  signals
-}
-
-test "agrees with the model when ncap puts pulses off and leaves them out" (trial: NcapTrial) {
-  signals = trial.signals()
-  var model = Model(trial.settings())
-  for tick in 1..=loop_ticks { model.step(tick, signals) }
-  expect markers_after(trial.settings(), signals, loop_ticks) == model.log
 }
