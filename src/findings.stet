@@ -1,8 +1,8 @@
 // Works out what each of the device's markers really was, and what went wrong in a run.
 import ./capture { Miss, has_spread }
 import ./heart { Heart, Tick, ticks_per_second }
+import ./loops { Loop, is_loop }
 import ./pacemaker { Marker }
-import ./runaway { Runaway, is_runaway }
 import ./simulation { Entry, Recording }
 
 // A loop is the heart's own if it would echo this often, in this long, with no more pulses.
@@ -22,7 +22,7 @@ pub data Annotation { marker: Marker, meaning: Meaning }
 
 pub data Findings {
   annotations: List<Annotation>,
-  runaways: List<Runaway>,        // the loops that the device is blamed for
+  runaways: List<Loop>,           // the loops that the device is blamed for
   own_pulses: Set<Tick> = Set(),  // the deciding pulse of each loop that's the heart's own
   own_echoes: Set<Tick> = Set(),  // the echo in each lap of those loops
 }
@@ -32,12 +32,12 @@ pub fn find(recording: Recording, heart: Heart) -> Findings {
     == recording.entries.map(entry => entry.marker)
   claim every annotation in result.annotations { is_truthful(annotation, recording, heart) }
   claim every found in result.runaways {
-    is_runaway(found, recording.entries, recording.settings.lower_rate)
+    is_loop(found, recording.entries, recording.settings.lower_rate)
   }
 
   // A loop that's called the heart's own isn't blamed on the device, and every other one is.
   claim every found in result.runaways { not result.own_pulses.has(found.laps[3].to) }
-  claim every found in runaway.runaways(recording.entries, recording.settings.lower_rate) {
+  claim every found in loops.find_loops(recording.entries, recording.settings.lower_rate) {
     result.runaways.has(found) or result.own_pulses.has(found.laps[3].to)
   }
 
@@ -55,12 +55,12 @@ pub fn find(recording: Recording, heart: Heart) -> Findings {
     annotations.push(Annotation { marker: entry.marker, meaning })
   }
 
-  loops = runaway.runaways(recording.entries, recording.settings.lower_rate)
-  own_pulses = self_sustaining(loops.map(found => found.deciding_pulse()), recording, heart)
-  own_loops = loops.filter(found => own_pulses.has(found.deciding_pulse()))
+  all_loops = loops.find_loops(recording.entries, recording.settings.lower_rate)
+  own_pulses = self_sustaining(all_loops.map(found => found.deciding_pulse()), recording, heart)
+  own_loops = all_loops.filter(found => own_pulses.has(found.deciding_pulse()))
   Findings {
     annotations,
-    runaways: loops.filter(found => not own_pulses.has(found.deciding_pulse())),
+    runaways: all_loops.filter(found => not own_pulses.has(found.deciding_pulse())),
     own_pulses,
     own_echoes: Set.of(own_loops.flat_map(found => found.laps.map(lap => lap.echo))),
   }

@@ -1,9 +1,9 @@
 // These tests tell the loops that the heart would keep going by itself from the device's runaways.
 import ./description
 import ./heart { ExtraBeat, Heart, Rhythm, Site, Tick }
+import ./loops
 import ./printouts { heading }
 import ./report
-import ./runaway
 import ./runs { recorded }
 import ./samples { Sample }
 import ./settings { Settings }
@@ -165,7 +165,7 @@ test "a loop is the device's exactly if it wouldn't echo 4 times without it" (ci
   ticks = 5000 + 400 * circuit.length
   recording = recorded(heart, settings, ticks)
   var notes = List<Text>(), spans = List<Text>()
-  for found in runaway.runaways(recording.entries, settings.lower_rate) {
+  for found in loops.find_loops(recording.entries, settings.lower_rate) {
     fourth = found.laps[3].to
     if unaided_echoes(heart, recording, fourth) >= 4 {
       notes.push("{report.seconds(fourth)}  {own_loop}")

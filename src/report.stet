@@ -3,8 +3,8 @@ import unicode
 import ./defences { Defence }
 import ./findings { Annotation, Findings }
 import ./heart { Tick, ticks_per_second }
+import ./loops { Loop }
 import ./pacemaker { Marker }
-import ./runaway { Runaway }
 import ./settings { Setting, Settings }
 
 pub fn seconds(tick: Tick) -> Text {
@@ -82,7 +82,7 @@ pub fn summary(findings: Findings, settings: Settings) -> Text {
   lines.join("\n") + "\n"
 }
 
-fn describe(runaway: Runaway) -> Text {
+fn describe(runaway: Loop) -> Text {
   span = "from {seconds(runaway.start())} to {seconds(runaway.end())}"
   "{runaway.laps.size} laps at {runaway.rate().to_fixed(0)}/min, {span}"
 }

@@ -1,5 +1,5 @@
+import ./loops { Lap, Loop }
 import ./printouts { sweep_legend }
-import ./runaway { Lap, Runaway }
 import ./samples { Sample }
 import ./strip
 import ./trials { Trial }
@@ -51,7 +51,7 @@ test "a sweep's cell has the same counts as the strip for those settings" {
 }
 
 test "a cell adds up the laps of all the runaways that a strip lists" {
-  runaways = [4, 7].map(laps => Runaway {
+  runaways = [4, 7].map(laps => Loop {
     laps: List.filled_by(laps, lap => Lap { from: lap, echo: lap, to: lap + 1 }),
   })
 

@@ -6,28 +6,28 @@ import ./settings { Settings }
 import ./simulation { Recording }
 import ./tissue { Wave }
 
-fn Recording.runaways(self) -> List<Runaway> { runaways(@entries, @settings.lower_rate) }
+fn Recording.loops(self) -> List<Loop> { find_loops(@entries, @settings.lower_rate) }
 
 test "an early beat's echo starts a runaway, which ends when the device stops" {
   recording = recorded(Sample.echo.heart(), Settings {}, 6700)
-  [runaway] = recording.runaways() else panic("expected one runaway")
+  [runaway] = recording.loops() else panic("expected one runaway")
   expect runaway.start() == 4656 and runaway.laps.size == 4
   expect 119.0 < runaway.rate() <= 120.0
   expect recording.firings.all(firing => firing.wave.started <= runaway.end())
 }
 
 test "three laps aren't yet a runaway" {
-  expect recorded(Sample.echo.heart(), Settings {}, 6600).runaways().is_empty()
+  expect recorded(Sample.echo.heart(), Settings {}, 6600).loops().is_empty()
 }
 
 test "a pvarp that outlasts the echo prevents the runaway" {
-  expect recorded(Sample.echo.heart(), Settings { pvarp: 400 }, 8000).runaways().is_empty()
+  expect recorded(Sample.echo.heart(), Settings { pvarp: 400 }, 8000).loops().is_empty()
 }
 
 test "following a fast atrium isn't a runaway" {
   recording = recorded(Sample.early_beat.heart("rhythm atrium:1 every=510"), Settings {}, 4000)
   expect recording.entries.count(entry => entry.marker.label() == "VP") >= 6
-  expect recording.runaways().is_empty()
+  expect recording.loops().is_empty()
 }
 
 test "the device isn't blamed for a wave that circles by itself, even one that it started" {
@@ -45,7 +45,7 @@ test "the device isn't blamed for a wave that circles by itself, even one that i
 
   // Only its first turn is an echo, so the later ones make no laps.
   expect find_laps(recording.entries, 60).size == 1
-  expect recording.runaways().is_empty()
+  expect recording.loops().is_empty()
 }
 
 test "nor is it blamed for pulses that its lower rate would have given at the same ticks" {
@@ -53,7 +53,7 @@ test "nor is it blamed for pulses that its lower rate would have given at the sa
   settings = Settings { lower_rate, av_delay: 100, atrial_output: 0 }
   recording = recorded(Sample.echo.heart(), settings, 3500)
   echoes = recording.entries.count(entry => entry.is_echo() and entry.marker.kind == :sensed)
-  expect echoes > min_laps and recording.runaways().size == count
+  expect echoes > min_laps and recording.loops().size == count
 }
 
 // The entries of a log in which the echo of each lap's first pulse sets off its second.
@@ -79,13 +79,13 @@ fn log_of(laps: [(Tick, Tick)]) -> List<Entry> {
 test "loops that take turns, or follow one another, are found separately" {
   turns = log_of(List.filled_by(9, lap => (10 * lap, 10 * lap + 20)))
   later = log_of(List.filled_by(4, lap => (500 + 10 * lap, 510 + 10 * lap)))
-  expect runaways(turns + later, 60).map(runaway => (runaway.start(), runaway.end()))
+  expect find_loops(turns + later, 60).map(each_loop => (each_loop.start(), each_loop.end()))
     == [(0, 100), (10, 90), (500, 540)]
 }
 
 test "a runaway's rate is in laps, even if other pulses come within them" {
   turns = log_of(List.filled_by(8, lap => (500 * lap, 500 * lap + 1000)))
-  expect runaways(turns, 50).map(runaway => runaway.rate()) == [60.0, 60.0]
+  expect find_loops(turns, 50).map(each_loop => each_loop.rate()) == [60.0, 60.0]
 }
 
 test "a runaway is found though each of its pulses first sets off one that leads nowhere" {
@@ -102,7 +102,7 @@ test "a runaway is found though each of its pulses first sets off one that leads
   heart.extra_beats.clear()
   recording = recorded(heart, Settings {}, 5500)
   expect recording.entries.count(entry => entry.marker.label() == "VP") == 9
-  expect recording.runaways().map(runaway => (runaway.start(), runaway.laps.size)) == [(1000, 4)]
+  expect recording.loops().map(each_loop => (each_loop.start(), each_loop.laps.size)) == [(1000, 4)]
 }
 
 // How many pulses back the one is whose echo sets off a pulse, or 0 if no echo does.
@@ -123,13 +123,13 @@ test "however the laps branch, each loop of four or more is found at its full le
     }
   }
 
-  found = runaways(log_of(laps), 60)
+  found = find_loops(log_of(laps), 60)
   for (start, count) in history {
     if count >= 4 {
-      expect found.any(runaway => runaway.start() == start and runaway.laps.size >= count)
+      expect found.any(each_loop => each_loop.start() == start and each_loop.laps.size >= count)
     }
   }
 
-  counted = found.flat_map(runaway => runaway.laps)
+  counted = found.flat_map(each_loop => each_loop.laps)
   expect Set.of(counted).size == counted.size
 }

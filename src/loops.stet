@@ -1,28 +1,30 @@
-// Finds the loops that the device sustains: a ventricular pulse echoes up to the atrium, the device
-// takes the echo for a beat, and so it paces the ventricle again.
+// Finds the loops in a run: a ventricular pulse echoes up to the atrium, the device takes the echo
+// for a beat, and so it paces the ventricle again. A loop may be the device's fault, which makes it
+// a *runaway*, or it may be the heart's own.
 import ./heart { Tick }
 import ./settings { Rate, interval_at }
 import ./simulation { Entry }
 
-// A loop is a runaway once it has gone around this many times.
+// It takes this many laps to make a loop.
 pub const min_laps = 4
 
 // The ventricular pulse at `from` came back at `echo`, which set off the one at `to`.
 pub data Lap { from: Tick, echo: Tick, to: Tick }
 
 // Each lap starts with the pulse that the one before it ended with.
-pub data Runaway { laps: List<Lap> }
+pub data Loop { laps: List<Lap> }
 
 // The device sensed the echo of the first pulse, and the next thing that it did was the second,
 // which came sooner than the lower rate alone would have brought it.
 pub spec fn is_lap(lap: Lap, entries: [Entry], lower_rate: Int) -> Bool {
   any pulse in 0..entries.size {
-    is_early(entries, pulse, lower_rate)
+    is_ahead_of_lower_rate(entries, pulse, lower_rate)
       and any echo in 0..pulse { is_lap_at(lap, entries, echo, pulse) }
   }
 }
 
-spec fn is_early(entries: [Entry], pulse: Int, lower_rate: Int) -> Bool {
+// The lower rate alone wouldn't yet have called for the pulse at this index.
+spec fn is_ahead_of_lower_rate(entries: [Entry], pulse: Int, lower_rate: Int) -> Bool {
   0 <= pulse < entries.size
     and (entries[pulse].marker.tick * lower_rate < 60_000 or any beat in 0..pulse {
       entries[beat].marker.chamber == :ventricle
@@ -49,38 +51,38 @@ pub spec fn is_chain(laps: [Lap]) -> Bool {
   every index in 1..laps.size { laps[index].from == laps[index - 1].to }
 }
 
-pub spec fn is_runaway(runaway: Runaway, entries: [Entry], lower_rate: Int) -> Bool {
-  runaway.laps.size >= 4
-    and is_chain(runaway.laps)
-    and every lap in runaway.laps { is_lap(lap, entries, lower_rate) }
+pub spec fn is_loop(found: Loop, entries: [Entry], lower_rate: Int) -> Bool {
+  found.laps.size >= 4
+    and is_chain(found.laps)
+    and every lap in found.laps { is_lap(lap, entries, lower_rate) }
 }
 
-pub fn runaways(entries: [Entry], lower_rate: Rate) -> List<Runaway> {
-  claim every runaway in result { is_runaway(runaway, entries, lower_rate) }
+pub fn find_loops(entries: [Entry], lower_rate: Rate) -> List<Loop> {
+  claim every found in result { is_loop(found, entries, lower_rate) }
 
   laps = find_laps(entries, lower_rate)
   ahead = laps_ahead(laps)
 
-  // Over a long pathway, an echo can arrive after later beats, so several loops may be open at
+  // Over a long pathway, an echo can arrive after later beats, so several chains may be open at
   // once.
-  var loops = List<Runaway>()
+  var chains = List<Loop>()
   for lap in laps {
-    invariant every open in loops { is_chain(open.laps) }
-    invariant every open in loops {
+    invariant every open in chains { is_chain(open.laps) }
+    invariant every open in chains {
       every each_lap in open.laps { is_lap(each_lap, entries, lower_rate) }
     }
 
-    // If a pulse sets off several, its loop goes on with the one that lasts longest.
+    // If a pulse sets off several, its chain goes on with the one that lasts longest.
     lasts_longest = ahead[lap.from] == 1 + (ahead.get(lap.to) else 0)
     if lasts_longest
-        and loops.find_last_where(open => open.laps.last()?.to == lap.from) is some(index) {
-      loops[index].laps.push(lap)
+        and chains.find_last_where(open => open.laps.last()?.to == lap.from) is some(index) {
+      chains[index].laps.push(lap)
     } else {
-      loops.push(Runaway { laps: [lap] })
+      chains.push(Loop { laps: [lap] })
     }
   }
 
-  loops.filter(open => open.laps.size >= min_laps)
+  chains.filter(open => open.laps.size >= min_laps)
 }
 
 // For each pulse that sets off another, the most laps that follow from it, end to end.
@@ -112,7 +114,7 @@ fn find_laps(entries: [Entry], lower_rate: Rate) -> List<Lap> {
 
 // A pulse that the lower rate called for would have come at that tick without any echo.
 fn beats_lower_rate(entries: [Entry], pulse: Size, lower_rate: Rate) -> Bool {
-  claim if result { is_early(entries, pulse, lower_rate) }
+  claim if result { is_ahead_of_lower_rate(entries, pulse, lower_rate) }
 
   previous = entries[..pulse].last_where(
     entry => entry.marker.chamber == :ventricle and entry.marker.is_event()
@@ -121,11 +123,11 @@ fn beats_lower_rate(entries: [Entry], pulse: Size, lower_rate: Rate) -> Bool {
 }
 
 // The pulse that completes the fourth lap.
-pub fn Runaway.deciding_pulse(self) -> Tick { @laps[min_laps - 1].to }
+pub fn Loop.deciding_pulse(self) -> Tick { @laps[min_laps - 1].to }
 
-pub fn Runaway.start(self) -> Tick { @laps[0].from }
+pub fn Loop.start(self) -> Tick { @laps[0].from }
 
-pub fn Runaway.end(self) -> Tick { @laps[@laps.size - 1].to }
+pub fn Loop.end(self) -> Tick { @laps[@laps.size - 1].to }
 
 // Laps a minute, on average.
-pub fn Runaway.rate(self) -> F64 { 60_000.0 * F64(@laps.size) / F64(@end() - @start()) }
+pub fn Loop.rate(self) -> F64 { 60_000.0 * F64(@laps.size) / F64(@end() - @start()) }
