@@ -1,13 +1,10 @@
 // Works out what each of the device's markers really was, and what went wrong in a run.
 import ./capture { Miss, has_spread }
-import ./heart { Heart, Tick, ticks_per_second }
-import ./loops { Loop, is_loop }
+import ./heart { Heart, Tick }
+import ./loops { Loop, find_loops, is_loop }
+import ./own_loops
 import ./pacemaker { Marker }
 import ./simulation { Entry, Recording }
-
-// A loop is the heart's own if it would echo this often, in this long, with no more pulses.
-const own_loop_echoes = 4
-const own_loop_ticks = 4 * ticks_per_second
 
 pub type Meaning =
   | captured       // a pulse whose wave spread
@@ -22,9 +19,8 @@ pub data Annotation { marker: Marker, meaning: Meaning }
 
 pub data Findings {
   annotations: List<Annotation>,
-  runaways: List<Loop>,           // the loops that the device is blamed for
-  own_pulses: Set<Tick> = Set(),  // the deciding pulse of each loop that's the heart's own
-  own_echoes: Set<Tick> = Set(),  // the echo in each lap of those loops
+  runaways: List<Loop>,        // the loops that the device is blamed for
+  own_loops: List<Loop> = [],  // those that the heart would keep going by itself
 }
 
 pub fn find(recording: Recording, heart: Heart) -> Findings {
@@ -35,10 +31,17 @@ pub fn find(recording: Recording, heart: Heart) -> Findings {
     is_loop(found, recording.entries, recording.settings.lower_rate)
   }
 
+  claim every found in result.own_loops {
+    is_loop(found, recording.entries, recording.settings.lower_rate)
+  }
+
   // A loop that's called the heart's own isn't blamed on the device, and every other one is.
-  claim every found in result.runaways { not result.own_pulses.has(found.laps[3].to) }
-  claim every found in loops.find_loops(recording.entries, recording.settings.lower_rate) {
-    result.runaways.has(found) or result.own_pulses.has(found.laps[3].to)
+  claim every runaway in result.runaways {
+    every own in result.own_loops { runaway.laps[3].to != own.laps[3].to }
+  }
+
+  claim every found in find_loops(recording.entries, recording.settings.lower_rate) {
+    result.runaways.has(found) or result.own_loops.has(found)
   }
 
   responses = capture.responses(recording.firings, heart)
@@ -55,21 +58,9 @@ pub fn find(recording: Recording, heart: Heart) -> Findings {
     annotations.push(Annotation { marker: entry.marker, meaning })
   }
 
-  all_loops = loops.find_loops(recording.entries, recording.settings.lower_rate)
-  own_pulses = self_sustaining(all_loops.map(found => found.deciding_pulse()), recording, heart)
-  own_loops = all_loops.filter(found => own_pulses.has(found.deciding_pulse()))
-  Findings {
-    annotations,
-    runaways: all_loops.filter(found => not own_pulses.has(found.deciding_pulse())),
-    own_pulses,
-    own_echoes: Set.of(own_loops.flat_map(found => found.laps.map(lap => lap.echo))),
-  }
-}
-
-// Those of the pulses whose waves the heart would keep going by itself.
-fn self_sustaining(pulses: [Tick], recording: Recording, heart: Heart) -> Set<Tick> {
-  echoes = recording.unaided_echoes(heart, Set.of(pulses), own_loop_ticks)
-  Set.of(pulses.filter(pulse => echoes[pulse] >= own_loop_echoes))
+  all_loops = find_loops(recording.entries, recording.settings.lower_rate)
+  (runaways, own) = own_loops.split(all_loops, recording, heart)
+  Findings { annotations, runaways, own_loops: own }
 }
 
 // A pulse is called captured if its wave spread, and missed if it didn't. Nothing else is either.

@@ -1,6 +1,6 @@
 // Finds the loops in a run: a ventricular pulse echoes up to the atrium, the device takes the echo
 // for a beat, and so it paces the ventricle again. A loop may be the device's fault, which makes it
-// a *runaway*, or it may be the heart's own.
+// a *runaway*, or it may be the heart's own. own_loops.stet tells them apart.
 import ./heart { Tick }
 import ./settings { Rate, interval_at }
 import ./simulation { Entry }
@@ -122,8 +122,9 @@ fn beats_lower_rate(entries: [Entry], pulse: Size, lower_rate: Rate) -> Bool {
   entries[pulse].marker.tick - (previous?.marker.tick else 0) < interval_at(lower_rate)
 }
 
-// The pulse that completes the fourth lap.
-pub fn Loop.deciding_pulse(self) -> Tick { @laps[min_laps - 1].to }
+pub fn Loop.has_echo_at(self, tick: Tick) -> Bool {
+  @laps.get(@laps.partition_point(lap => lap.echo < tick))?.echo == tick
+}
 
 pub fn Loop.start(self) -> Tick { @laps[0].from }
 

@@ -92,6 +92,16 @@ test "a flutter that a pulse's echo starts doesn't make the loop the heart's own
   expect strip.draw(heart, settings, 4000).contains("1.563 s  Ab?  ignored beat")
 }
 
+test "each deciding pulse is known as one, in whichever order the loops began" {
+  heart = Sample.own.heart("extra v:10 at=4600\nextra a:first at=6100")
+  recording = recorded(heart, Settings {}, 9000)
+  found = loops.find_loops(recording.entries, 60)
+  (runaways, own) = split(each(found, found.reversed()), recording, heart)
+  expect runaways.is_empty() and own.size == 2
+  deciding = List.filled_by(9000, tick => tick).filter(tick => is_deciding_pulse(own, tick))
+  expect deciding == found.map(each_loop => each_loop.laps[3].to)
+}
+
 // Runs the heart from its start with the recorded pulses up to `last` and no others, and counts the
 // times that the last one's wave reaches the atrial lead as an echo in 4 seconds.
 fn unaided_echoes(heart: Heart, recording: Recording, last: Tick) -> Int {

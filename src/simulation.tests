@@ -1,4 +1,5 @@
 import ./description
+import ./heart { ExtraBeat }
 import ./runs { recorded }
 import ./samples { Sample }
 import ./trials { Place, Trial, all_sites, downstream, trial_ticks }

@@ -1,6 +1,7 @@
 // Draws a run as a beat strip, in panels of a few seconds each.
 import ./findings { Annotation, Findings }
 import ./heart { Chamber, Heart, Tick, ticks_per_second }
+import ./own_loops
 import ./report
 import ./settings { Setting, Settings }
 import ./simulation
@@ -76,7 +77,8 @@ fn draw_panel(panel: Panel, drawn: Traces, found: Findings, settings: Settings) 
       text.add(note_line(annotation, report.left_out_note))
     }
 
-    if annotation.marker.kind == :paced and found.own_pulses.has(annotation.marker.tick) {
+    if annotation.marker.kind == :paced
+        and own_loops.is_deciding_pulse(found.own_loops, annotation.marker.tick) {
       text.add(note_line(annotation, report.own_loop_note))
     }
   }
@@ -96,8 +98,8 @@ fn is_shown(annotation: Annotation) -> Bool {
 // A runaway has its own row, so its echoes don't each need a note.
 fn is_part_of_runaway(annotation: Annotation, found: Findings) -> Bool {
   annotation.meaning == :followed_echo
-    and not found.own_echoes.has(annotation.marker.tick)
     and found.runaways.any(runaway => runaway.start() < annotation.marker.tick < runaway.end())
+    and not found.own_loops.any(own => own.has_echo_at(annotation.marker.tick))
 }
 
 fn ruler(panel: Panel) -> Row {

@@ -31,7 +31,11 @@ test "a runaway is underlined across panels, and the echo that began it has a no
 
 test "an echo of the heart's own loop keeps its note, even while a runaway is going on" {
   laps = List.filled_by(4, lap => Lap { from: 10 * lap, echo: 10 * lap + 5, to: 10 * lap + 10 })
-  found = Findings { annotations: [], runaways: [Loop { laps }], own_echoes: Set.of([17]) }
+  own = Loop {
+    laps: laps.map(lap => Lap { from: lap.from + 2, echo: lap.echo + 2, to: lap.to + 2 }),
+  }
+
+  found = Findings { annotations: [], runaways: [Loop { laps }], own_loops: [own] }
   (tick, is_noted) = each((15, false), (17, true))
   marker = pacemaker.Marker { tick, chamber: :atrium, kind: :sensed }
   expect is_part_of_runaway(Annotation { marker, meaning: :followed_echo }, found) != is_noted
