@@ -1,10 +1,8 @@
-// Puts settings and findings into words.
+// Puts times, settings and a run's summary into words.
 import unicode
-import ./defences { Defence }
-import ./findings { Annotation, Findings }
+import ./findings { Findings }
 import ./heart { Tick, ticks_per_second }
 import ./loops { Loop }
-import ./pacemaker { Marker }
 import ./settings { Setting, Settings }
 
 pub fn seconds(tick: Tick) -> Text {
@@ -30,37 +28,6 @@ pub fn settings_lines(settings: Settings, fixed: [Setting]) -> Text {
   words = shown.map(setting => "{setting.label()}={settings.get(setting)}")
   shown_lines = words.chunks(5).map(line => line.join(" ") + "\n")
   shown_lines.join("")
-}
-
-// What's worth saying about a marker, if anything.
-pub fn note(annotation: Annotation) -> Text? {
-  marker = annotation.marker
-  match annotation.meaning {
-    :missed(miss) => "missed capture: {miss.reason}"
-    :ignored => "ignored beat: the {marker.chamber.name} beat during {period(marker)}"
-    :followed_echo => "echo from the ventricle, taken for an atrial beat"
-    :blocked_echo => "echo from the ventricle, blocked by {period(marker)}"
-    :evoked if marker.kind == :sensed => "the device took the response to its own pulse for a beat"
-    :captured | :heard | :evoked => none
-  }
-}
-
-pub fn defence_note(defence: Defence, settings: Settings) -> Text {
-  pvarp = defences.pvarp(defence, settings)
-  match defence {
-    :early_beat => "early beat: pvarp is {pvarp} ms"
-    :loop_test => "loop test: put off by {defences.test_delay} ms"
-    :loop_break => "loop break: pvarp is {pvarp} ms"
-  }
-}
-
-pub fn ncap_note(delay: Tick) -> Text { "ncap: put off by {delay} ms" }
-
-pub const left_out_note = "ncap: atrial pulse left out"
-pub const own_loop_note = "the heart would keep this loop going by itself"
-
-fn period(marker: Marker) -> Str {
-  if marker.kind == :blanked { "a blanking period" } else { "a refractory period" }
 }
 
 pub fn summary(findings: Findings, settings: Settings) -> Text {

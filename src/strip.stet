@@ -1,7 +1,7 @@
 // Draws a run as a beat strip, in panels of a few seconds each.
 import ./findings { Annotation, Findings }
 import ./heart { Chamber, Heart, Tick, ticks_per_second }
-import ./own_loops
+import ./notes
 import ./report
 import ./settings { Setting, Settings }
 import ./simulation
@@ -61,45 +61,17 @@ fn draw_panel(panel: Panel, drawn: Traces, found: Findings, settings: Settings) 
   }
 
   for annotation in shown {
-    if report.note(annotation) is some(note) and not is_part_of_runaway(annotation, found) {
-      text.add(note_line(annotation, note))
-    }
-
-    if annotation.marker.defence is some(defence) {
-      text.add(note_line(annotation, report.defence_note(defence, settings)))
-    }
-
-    if annotation.marker.ncap_delay > 0 {
-      text.add(note_line(annotation, report.ncap_note(annotation.marker.ncap_delay)))
-    }
-
-    if annotation.marker.lacks_atrial_pulse {
-      text.add(note_line(annotation, report.left_out_note))
-    }
-
-    if annotation.marker.kind == :paced
-        and own_loops.is_deciding_pulse(found.own_loops, annotation.marker.tick) {
-      text.add(note_line(annotation, report.own_loop_note))
+    for note in notes.for_marker(annotation, found, settings) {
+      text.add("  {report.seconds(annotation.marker.tick)}  {symbol(annotation)}  {note}\n")
     }
   }
 
   text
 }
 
-fn note_line(annotation: Annotation, note: Str) -> Text {
-  "  {report.seconds(annotation.marker.tick)}  {symbol(annotation)}  {note}\n"
-}
-
 // Every pulse has a response, which would only clutter the strip unless the device acted on it.
 fn is_shown(annotation: Annotation) -> Bool {
   annotation.meaning != :evoked or annotation.marker.kind == :sensed
-}
-
-// A runaway has its own row, so its echoes don't each need a note.
-fn is_part_of_runaway(annotation: Annotation, found: Findings) -> Bool {
-  annotation.meaning == :followed_echo
-    and found.runaways.any(runaway => runaway.start() < annotation.marker.tick < runaway.end())
-    and not found.own_loops.any(own => own.has_echo_at(annotation.marker.tick))
 }
 
 fn ruler(panel: Panel) -> Row {

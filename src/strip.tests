@@ -1,5 +1,4 @@
 import ./description
-import ./loops { Lap, Loop }
 import ./pacemaker
 import ./samples { Sample }
 
@@ -27,18 +26,6 @@ test "a runaway is underlined across panels, and the echo that began it has a no
   expect strip.contains("RUNAWAY   {">".repeat(17)}\n")
   expect strip.count("taken for an atrial beat") == 1 and strip.contains("  4.476 s  AS^  echo")
   expect strip.contains("Echoes followed  5 of 5\n")
-}
-
-test "an echo of the heart's own loop keeps its note, even while a runaway is going on" {
-  laps = List.filled_by(4, lap => Lap { from: 10 * lap, echo: 10 * lap + 5, to: 10 * lap + 10 })
-  own = Loop {
-    laps: laps.map(lap => Lap { from: lap.from + 2, echo: lap.echo + 2, to: lap.to + 2 }),
-  }
-
-  found = Findings { annotations: [], runaways: [Loop { laps }], own_loops: [own] }
-  (tick, is_noted) = each((15, false), (17, true))
-  marker = pacemaker.Marker { tick, chamber: :atrium, kind: :sensed }
-  expect is_part_of_runaway(Annotation { marker, meaning: :followed_echo }, found) != is_noted
 }
 
 test "a response to a pulse is only shown if the device took it for a beat" {
