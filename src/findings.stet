@@ -95,6 +95,7 @@ pub data Totals {
   ignored: Int,
   echoes: Int,
   followed_echoes: Int,
+  runaway_laps: Int = 0,
   loop_tests: Int = 0,
   loop_breaks: Int = 0,
   left_out: Int = 0,
@@ -108,6 +109,7 @@ pub fn Findings.totals(self) -> Totals {
     ignored: meanings.count(meaning => meaning is :ignored),
     echoes: meanings.count(meaning => meaning is :followed_echo | :blocked_echo),
     followed_echoes: meanings.count(meaning => meaning is :followed_echo),
+    runaway_laps: @runaways.sum(runaway => runaway.laps.size),
     loop_tests: @annotations.count(annotation => annotation.marker.defence == :loop_test),
     loop_breaks: @annotations.count(annotation => annotation.marker.defence == :loop_break),
     left_out: @annotations.count(annotation => annotation.marker.lacks_atrial_pulse),

@@ -1,7 +1,7 @@
 // Runs one heart under every combination of some settings' values, and tabulates what went wrong.
 import parallel
 import unicode
-import ./findings { Findings, Totals }
+import ./findings { Totals }
 import ./heart { Heart, Tick }
 import ./report
 import ./settings { Setting, Settings }
@@ -15,11 +15,6 @@ pub const default_axes: List<Axis> = [
   Axis { setting: :av_delay, values: [120, 160, 200, 240] },
   Axis { setting: :pvarp, values: [200, 250, 300, 350, 400, 450] },
 ]
-
-const legend = """
-  R laps of runaway pacing   E echoes followed   I ignored beats   M missed captures
-  ok none of those   - not run, because the settings contradict each other
-  """
 
 // Reads values such as `250`, `200,250,400` or `200..400:50`, which may be mixed.
 pub fn parse_values(text: Str) -> List<Int>? {
@@ -51,47 +46,56 @@ fn combinations(base: Settings, axes: [Axis]) -> List<Settings> {
   all
 }
 
-type Outcome = not_run | clean | faulty(faults: Text, totals: Totals)
+// What spoils a run, in the order that a cell lists it. The legend only explains a rare fault if a
+// cell has it.
+table Fault      | letter: Str | meaning: Str             | is_rare: Bool {
+  runaway_lap    | "R"         | "laps of runaway pacing" | false
+  followed_echo  | "E"         | "echoes followed"        | false
+  ignored_beat   | "I"         | "ignored beats"          | false
+  missed_capture | "M"         | "missed captures"        | false
+  loop_break     | "B"         | "loop breaks"            | true
+  pulse_left_out | "L"         | "atrial pulses left out" | true
+}
+
+fn Fault.count(self, totals: Totals) -> Int {
+  match self {
+    :runaway_lap => totals.runaway_laps
+    :followed_echo => totals.followed_echoes
+    :ignored_beat => totals.ignored
+    :missed_capture => totals.missed
+    :loop_break => totals.loop_breaks
+    :pulse_left_out => totals.left_out
+  }
+}
+
+fn Fault.key(self) -> Text { "{@letter} {@meaning}" }
+
+type Outcome = not_run | ran(Totals)
 
 fn try_settings(heart: Heart, settings: Settings, ticks: Tick) -> Outcome {
   if settings.conflict() is not none { return :not_run }
-  outcome(findings.find(simulation.record(heart, settings, ticks, (_, _) => {}), heart))
+  :ran(findings.find(simulation.record(heart, settings, ticks, (_, _) => {}), heart).totals())
 }
 
-fn outcome(found: Findings) -> Outcome {
-  totals = found.totals()
-  counts = [
-    ("R", found.runaways.sum(runaway => runaway.laps.size)),
-    ("E", totals.followed_echoes),
-    ("I", totals.ignored),
-    ("M", totals.missed),
-    ("B", totals.loop_breaks),
-    ("L", totals.left_out),
-  ]
-  faults = counts.filter(((_, count)) => count > 0).map(((letter, count)) => "{letter}{count}")
-  if faults.is_empty() { :clean } else { :faulty(faults.join(" "), totals) }
-}
+fn Outcome.has(self, fault: Fault) -> Bool { self is :ran(totals) and fault.count(totals) > 0 }
+
+fn Outcome.is_clean(self) -> Bool { self != :not_run and not Fault.all.any(fault => @has(fault)) }
 
 fn Outcome.cell(self) -> Text {
-  match self {
-    :not_run => "-"
-    :clean => "ok"
-    :faulty(faults, _) => faults
-  }
+  :ran(totals) = self else return "-"
+  if @is_clean() { return "ok" }
+  faults = Fault.all.filter(fault => @has(fault))
+  faults.map(fault => "{fault.letter}{fault.count(totals)}").join(" ")
 }
 
-// The rarer letters are only explained if a cell has them.
-fn legend_for(outcomes: [Outcome]) -> Text {
-  var key: Text = legend
-  if outcomes.any(result => result is :faulty(_, totals) and totals.loop_breaks > 0) {
-    key.add("\nB loop breaks")
-  }
-
-  if outcomes.any(result => result is :faulty(_, totals) and totals.left_out > 0) {
-    key.add("\nL atrial pulses left out")
-  }
-
-  key
+fn legend(outcomes: [Outcome]) -> Text {
+  usual = Fault.all.filter(fault => not fault.is_rare)
+  rare = Fault.all.filter(fault => fault.is_rare and outcomes.any(outcome => outcome.has(fault)))
+  lines: List<Text> = [
+    usual.map(fault => fault.key()).join("   "),
+    "ok none of those   - not run, because the settings contradict each other",
+  ]
+  (lines + rare.map(fault => fault.key())).join("\n")
 }
 
 // The last axis runs across the table, and the others run down it.
@@ -110,13 +114,13 @@ pub fn draw(heart: Heart, base: Settings, axes: [Axis], ticks: Tick) -> Text {
   ]
   for start in 0..trials.size by width {
     labels = down.map(axis => "{trials[start].get(axis.setting)}")
-    rows.push(labels + outcomes[start..start + width].map(result => result.cell()))
+    rows.push(labels + outcomes[start..start + width].map(outcome => outcome.cell()))
   }
 
   fixed = Setting.all.filter(setting => not axes.any(axis => axis.setting == setting))
-  runs = outcomes.count(result => result != :not_run)
-  clean = outcomes.count(result => result == :clean)
+  runs = outcomes.count(outcome => outcome != :not_run)
+  clean = outcomes.count(outcome => outcome.is_clean())
   verdict = "Clean runs  {clean} of {runs}, each {report.seconds(ticks)} long"
-  key = legend_for(outcomes)
+  key = legend(outcomes)
   "{report.settings_lines(base, fixed)}\n{unicode.format_table(rows, [])}\n{key}\n\n{verdict}\n"
 }

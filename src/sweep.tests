@@ -1,3 +1,4 @@
+import ./findings { Findings }
 import ./loops { Lap, Loop }
 import ./printouts { sweep_legend }
 import ./samples { Sample }
@@ -56,7 +57,7 @@ test "a cell adds up the laps of all the runaways that a strip lists" {
   })
 
   found = Findings { annotations: [], runaways }
-  expect outcome(found).cell() == "R11"
+  expect Outcome.ran(found.totals()).cell() == "R11"
     and printouts.cell_for(report.summary(found, Settings {})) == "R11"
 }
 
