@@ -1,6 +1,7 @@
 // What's claimed of the defences. These rules only read the device's log, and share no code with
 // the defences themselves.
 import ./defences { LoopWatch }
+import ./log_queries { has_atrial_signal, is_pulse, latest_event }
 import ./pacemaker { Marker }
 import ./settings { Settings }
 
@@ -17,11 +18,11 @@ pub spec fn obeys_defences(markers: [Marker], settings: Settings) -> Bool {
 // Each defence is used exactly when it's called for.
 spec fn is_marked_rightly(marker: Marker, earlier: [Marker], settings: Settings) -> Bool {
   is_beat = marker.chamber == :ventricle and marker.kind == :sensed
-  is_pulse = marker.chamber == :ventricle and marker.kind == :paced
+  is_paced = is_pulse(marker, :ventricle)
   is_early = is_beat and not has_atrial_signal(earlier)
   (marker.defence == :early_beat) == (is_early and settings.pvc_pvarp > settings.pvarp)
-    and (marker.defence == :loop_test) == (is_pulse and calls_for_test(earlier, settings))
-    and (marker.defence == :loop_break) == (is_pulse and calls_for_break(earlier, settings))
+    and (marker.defence == :loop_test) == (is_paced and calls_for_test(earlier, settings))
+    and (marker.defence == :loop_break) == (is_paced and calls_for_break(earlier, settings))
 }
 
 // A test comes 50 ms after its usual time, and a break comes at it.
@@ -47,28 +48,12 @@ spec fn obeys_pvarp(marker: Marker, earlier: [Marker], settings: Settings) -> Bo
   (marker.kind == :refractory) == (event.chamber == :atrium or marker.tick - event.tick < pvarp)
 }
 
-// The latest event, or the one that's `back` before it.
-pub spec fn latest_event(markers: [Marker], back: Int) -> Marker? {
-  last = markers.last() else return none
-  earlier = markers[..markers.size - 1]
-  if last.kind is :blanked | :refractory { return latest_event(earlier, back) }
-  if back == 0 { last } else { latest_event(earlier, back - 1) }
-}
-
-// An AP, AS or AR has come since the last ventricular event, or since switch-on.
-pub spec fn has_atrial_signal(markers: [Marker]) -> Bool {
-  last = markers.last() else return false
-  if last.chamber == :atrium and last.kind != :blanked { return true }
-  if last.chamber == :ventricle and last.kind is :paced | :sensed { return false }
-  has_atrial_signal(markers[..markers.size - 1])
-}
-
 // The wait of the event that's `back` before the latest, if it was a quick return.
 spec fn wait(markers: [Marker], back: Int, settings: Settings) -> Int? {
   beat = latest_event(markers, back) else return none
   pulse = latest_event(markers, back + 1) else return none
   if beat.chamber != :atrium or beat.kind != :sensed { return none }
-  if pulse.chamber != :ventricle or pulse.kind != :paced { return none }
+  if not is_pulse(pulse, :ventricle) { return none }
   if beat.tick - pulse.tick < settings.loop_window { beat.tick - pulse.tick } else { none }
 }
 
@@ -84,8 +69,8 @@ spec fn count(markers: [Marker], settings: Settings) -> Int {
     return if latest_event(earlier, 0)?.defence == :loop_test { 0 } else { before + 1 }
   }
 
-  is_pulse = last.chamber == :ventricle and last.kind == :paced
-  if is_pulse and wait(earlier, 0, settings) is not none and before < settings.loop_beats {
+  is_paced = is_pulse(last, :ventricle)
+  if is_paced and wait(earlier, 0, settings) is not none and before < settings.loop_beats {
     before
   } else {
     0
@@ -128,7 +113,7 @@ pub spec fn agrees_with_log(
   now: Int,
 ) -> Bool {
   latest = latest_event(markers, 0)
-  is_paced = latest is some(event) and event.chamber == :ventricle and event.kind == :paced
+  is_paced = latest is some(event) and is_pulse(event, :ventricle)
   is_return = wait(markers, 0, settings) is not none
   counted = count(markers, settings)
   (watch is :test_due(_)) == calls_for_test(markers, settings)

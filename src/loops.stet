@@ -2,6 +2,7 @@
 // for a beat, and so it paces the ventricle again. A loop may be the device's fault, which makes it
 // a *runaway*, or it may be the heart's own. own_loops.stet tells them apart.
 import ./heart { Tick }
+import ./log_queries { is_event_in, is_pulse }
 import ./settings { Rate, interval_at }
 import ./simulation { Entry }
 
@@ -27,8 +28,7 @@ pub spec fn is_lap(lap: Lap, entries: [Entry], lower_rate: Int) -> Bool {
 spec fn is_ahead_of_lower_rate(entries: [Entry], pulse: Int, lower_rate: Int) -> Bool {
   0 <= pulse < entries.size
     and (entries[pulse].marker.tick * lower_rate < 60_000 or any beat in 0..pulse {
-      entries[beat].marker.chamber == :ventricle
-        and entries[beat].marker.kind is :paced | :sensed
+      is_event_in(entries[beat].marker, :ventricle)
         and (entries[pulse].marker.tick - entries[beat].marker.tick) * lower_rate < 60_000
     })
 }
@@ -41,8 +41,7 @@ spec fn is_lap_at(lap: Lap, entries: [Entry], echo: Int, pulse: Int) -> Bool {
     and entries[echo].is_echo()
     and entries[echo].wave.source == :pulse(:ventricle)
     and entries[echo].wave.started == lap.from
-    and entries[pulse].marker.chamber == :ventricle
-    and entries[pulse].marker.kind == :paced
+    and is_pulse(entries[pulse].marker, :ventricle)
     and entries[pulse].marker.tick == lap.to
     and every between in echo + 1..pulse { entries[between].marker.kind is :blanked | :refractory }
 }

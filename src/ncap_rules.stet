@@ -1,7 +1,8 @@
 // What's claimed of non-competitive atrial pacing. These rules only read the device's log, and
 // share no code with its timers.
-import ./defence_rules { latest_event }
-import ./heart { Chamber, Tick }
+import ./log_queries {
+  is_pulse, is_refractory_atrial, latest_event, latest_event_in, latest_refractory_atrial,
+}
 import ./pacemaker { Marker }
 import ./settings { Settings }
 
@@ -91,24 +92,4 @@ pub spec fn otherwise_due(markers: [Marker], settings: Settings) -> Int {
 pub spec fn first_chance(markers: [Marker], settings: Settings) -> Int {
   signal = latest_refractory_atrial(markers) else return otherwise_due(markers, settings)
   max(otherwise_due(markers, settings), signal + settings.ncap)
-}
-
-pub spec fn latest_event_in(markers: [Marker], chamber: Chamber) -> Tick? {
-  last = markers.last() else return none
-  if last.chamber == chamber and last.kind is :paced | :sensed { return last.tick }
-  latest_event_in(markers[..markers.size - 1], chamber)
-}
-
-pub spec fn latest_refractory_atrial(markers: [Marker]) -> Tick? {
-  last = markers.last() else return none
-  if is_refractory_atrial(last) { return last.tick }
-  latest_refractory_atrial(markers[..markers.size - 1])
-}
-
-pub spec fn is_refractory_atrial(marker: Marker) -> Bool {
-  marker.chamber == :atrium and marker.kind == :refractory
-}
-
-spec fn is_pulse(marker: Marker, chamber: Chamber) -> Bool {
-  marker.chamber == chamber and marker.kind == :paced
 }

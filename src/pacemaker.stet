@@ -1,8 +1,12 @@
 // A two-chamber (DDD) pacemaker. It knows nothing of the tissue: it's told when a tick has passed
 // and when a lead has picked up a signal, and it says when to pace.
-import ./defence_rules { agrees_with_log, has_atrial_signal, latest_event, obeys_defences }
+import ./defence_rules { agrees_with_log, obeys_defences }
 import ./defences { Defence, LoopWatch }
 import ./heart { Chamber, Tick }
+import ./log_queries {
+  has_atrial_signal, is_event_in, is_in_order, is_pulse, latest_atrial_pulse, latest_event,
+  latest_event_in, latest_refractory_atrial,
+}
 import ./ncap_rules { lets_atrium_empty, obeys_ncap, spares_atrium }
 import ./settings { Settings }
 
@@ -57,24 +61,15 @@ pub type Pacemaker {
   claim (@now - (@timers.ventricular_event else 0)) * @settings.lower_rate < 60_000
 
   // The timers agree with the log.
+  claim is_in_order(@markers, @now)
   claim @timers == timers_after(@markers, @settings)
-  claim is_latest(@timers.atrial_event, @markers, :atrium, false, @now)
-  claim is_latest(@timers.atrial_pulse, @markers, :atrium, true, @now)
-  claim is_latest(@timers.ventricular_event, @markers, :ventricle, false, @now)
   claim @timers.has_atrial_signal == has_atrial_signal(@markers)
   claim agrees_with_log(@timers.loop_watch, @markers, @settings, @now)
   claim @timers.agree_with(latest_event(@markers, 0), latest_event(@markers, 1))
-  claim @timers.atrial_event == ncap_rules.latest_event_in(@markers, :atrium)
-  claim @timers.ventricular_event == ncap_rules.latest_event_in(@markers, :ventricle)
-  claim @timers.refractory_atrial_signal == ncap_rules.latest_refractory_atrial(@markers)
-
-  // The ncap timer has started by now, and no AR has come since.
-  claim (@timers.refractory_atrial_signal else 0) <= @now
-  claim every marker in @markers {
-    if ncap_rules.is_refractory_atrial(marker) {
-      @timers.refractory_atrial_signal is some(tick) and marker.tick <= tick
-    }
-  }
+  claim @timers.atrial_event == latest_event_in(@markers, :atrium)
+  claim @timers.atrial_pulse == latest_atrial_pulse(@markers)
+  claim @timers.ventricular_event == latest_event_in(@markers, :ventricle)
+  claim @timers.refractory_atrial_signal == latest_refractory_atrial(@markers)
 
   // An atrial pulse that there's room for is still to come.
   claim if not @timers.is_awaiting_ventricle and ncap_rules.has_room(@markers, @settings) {
@@ -82,16 +77,14 @@ pub type Pacemaker {
   }
 
   // After an atrial pulse, the AV delay doesn't end before the lower rate's interval does.
-  claim if latest_event(@markers, 0) is some(event)
-      and event.chamber == :atrium
-      and event.kind == :paced {
-        event.tick + @settings.av_delay >= ncap_rules.deadline(@markers, @settings)
-      }
+  claim if latest_event(@markers, 0) is some(event) and is_pulse(event, :atrium) {
+    event.tick + @settings.av_delay >= ncap_rules.deadline(@markers, @settings)
+  }
 
   // Neither of those can end within 30 ms of a pulse that was put off.
   claim every marker in @markers {
     if marker.ncap_delay > 0 {
-      starts(marker, :atrium, true)
+      is_pulse(marker, :atrium)
         and @settings.av_delay > 30
         and marker.tick + 30 <= ncap_rules.deadline(@markers, @settings)
     }
@@ -101,7 +94,7 @@ pub type Pacemaker {
 pub spec fn obeys_upper_rate(markers: [Marker], rate: Int) -> Bool {
   every later in 0..markers.size {
     every earlier in 0..later {
-      if markers[later].kind == :paced and starts(markers[earlier], markers[later].chamber, false) {
+      if markers[later].kind == :paced and is_event_in(markers[earlier], markers[later].chamber) {
         (markers[later].tick - markers[earlier].tick) * rate >= 60_000
       }
     }
@@ -116,9 +109,7 @@ pub spec fn obeys_lower_rate(markers: [Marker], rate: Int, ticks: Int) -> Bool {
 
 spec fn has_recent_beat(markers: [Marker], rate: Int, tick: Int) -> Bool {
   any marker in markers {
-    starts(marker, :ventricle, false)
-      and marker.tick <= tick
-      and (tick - marker.tick) * rate < 60_000
+    is_event_in(marker, :ventricle) and marker.tick <= tick and (tick - marker.tick) * rate < 60_000
   }
 }
 
@@ -194,28 +185,6 @@ spec fn Timers.agree_with(self, latest: Marker?, before: Marker?) -> Bool {
       and if before?.chamber == :ventricle { @ventricular_event == before?.tick }
     :ventricle =>
       not @is_awaiting_ventricle and @ventricular_event == event.tick and @defence == event.defence
-  }
-}
-
-spec fn starts(marker: Marker, chamber: Chamber, only_pulses: Bool) -> Bool {
-  marker.chamber == chamber
-    and (marker.kind == :paced or (marker.kind == :sensed and not only_pulses))
-}
-
-spec fn is_latest(
-  timer: Tick?,
-  markers: [Marker],
-  chamber: Chamber,
-  only_pulses: Bool,
-  now: Tick,
-) -> Bool {
-  match timer {
-    none => every marker in markers { not starts(marker, chamber, only_pulses) }
-    some(tick) => tick <= now
-      and (any marker in markers { starts(marker, chamber, only_pulses) and marker.tick == tick })
-      and every marker in markers {
-        if starts(marker, chamber, only_pulses) { marker.tick <= tick }
-      }
   }
 }
 
