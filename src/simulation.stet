@@ -4,9 +4,8 @@ import ./firing_log { obeys_recovery }
 import ./heart { Chamber, Heart, Tick }
 import ./living_heart { LivingHeart }
 import ./ncap_rules { lets_atrium_empty, obeys_ncap, spares_atrium }
-import ./pacemaker {
-  Marker, Pacemaker, is_timed_by_events, obeys_blanking, obeys_lower_rate, obeys_upper_rate,
-}
+import ./pacemaker { Marker, Pacemaker, is_timed_by_events }
+import ./period_rules { obeys_blanking, obeys_lower_rate, obeys_upper_rate }
 import ./settings { Settings }
 import ./tissue { Firing, Phase, Tissue, Wave }
 
