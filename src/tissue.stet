@@ -1,4 +1,4 @@
-// Steps the FitzHugh-Nagumo equations in every cell, and follows each wave from where it began.
+// Steps the FitzHugh-Nagumo equations in every cell. fronts.stet says which wave fired each.
 //
 //   dv/dt = v (v - threshold) (1 - v) - w + coupling * sum(neighbor's v - v) + stimulus
 //   dw/dt = recovery_rate * (v - fatigue_decay * w)
@@ -8,8 +8,8 @@
 // The equations only make a tired cell harder to fire, and a strong stimulus or a neighbor across a
 // join can still force it. So each cell is also refractory until its recovery time is up.
 import ./firing_log { FiringLog }
-import ./fronts { Front, Leg }
-import ./heart { Chamber, Delay, Join, Recovery, Site, Strand, Tick, ticks_per_second }
+import ./fronts { Tracer }
+import ./heart { Chamber, Delay, Join, Recovery, Site, Strand, Tick }
 
 const threshold = 0.1
 const fatigue_decay = 3.0
@@ -17,9 +17,6 @@ const fatigue_decay = 3.0
 // A cell fires as it rises through the first voltage, and can't again until it's below the second.
 const firing_voltage = 0.5
 const reset_voltage = 0.1
-
-// Above this voltage, a cell that hasn't fired is being charged by some wave.
-const charging_voltage = 0.02
 
 // A cell passes its wave on for this long after it fires. That's five times the longest delay, and
 // half of the shortest recovery, so no neighbor can take the same wave twice.
@@ -56,36 +53,35 @@ pub data Firing { tick: Tick, site: Site, wave: Wave }
 
 pub type Phase = rested | excited | recovering
 
-type Stage =
+pub type Stage =
   | ready       // its recovery time is up, though it may still be tired
   | passing     // it has just fired, and can fire its neighbors
   | spent       // its voltage hasn't yet fallen, but it can no longer fire a neighbor
   | refractory  // its voltage has fallen, and can't rise again until its recovery time is up
 
-type Cell {
+pub type Cell {
   site: Site,
-  is_ventricular: Bool,
+  pub readonly is_ventricular: Bool,
   coupling: F64,
   recovery_rate: F64,
-  inlets: List<Inlet> = [],
-  voltage: F64 = 0.0,
+  pub readonly inlets: List<Inlet> = [],
+  pub readonly voltage: F64 = 0.0,
   fatigue: F64 = 0.0,
   stimulus: F64 = 0.0,
   is_beating: Bool = false,  // it fires in the next tick, even if its neighbors drain the stimulus
   spike: F64 = 0.0,          // a stimulus of the last tick that the cell wasn't ready for
-  stage: Stage = :ready,
+  pub readonly stage: Stage = :ready,
   passes_until: Tick = 0,
-  front: Front? = none,      // the wave that this cell is passing, or that last charged it
-  fired_by: List<Leg> = [],  // the legs of echoes that have fired it, and may yet come round
 }
 
 // A neighbor that a cell feels. Through a join, it can raise the cell but not drain it, since a
 // slow neighbor would hold a quick cell below its firing voltage.
-type Inlet { from: Size, is_join: Bool = false, is_one_way: Bool = false }
+pub data Inlet { from: Size, is_join: Bool = false, is_one_way: Bool = false }
 
 pub type Tissue {
   pub readonly log: FiringLog,
   cells: List<Cell>,
+  tracer: Tracer,
   strand_starts: List<Size>,
   steps_per_tick: Int,
   voltages: List<F64>,      // each cell's voltage at the start of the step that's being taken
@@ -94,7 +90,7 @@ pub type Tissue {
 
 // The voltage that a ready neighbor feels. A cell with a long recovery stays excited for long
 // enough to fire a quicker neighbor several times, so once it has passed its wave it seems at rest.
-fn Cell.drive(self) -> F64 { drive(@voltage, @drive_limit()) }
+pub fn Cell.drive(self) -> F64 { drive(@voltage, @drive_limit()) }
 
 fn Cell.drive_limit(self) -> F64 {
   if @stage is :ready | :passing { F64.infinity() } else { 0.0 }
@@ -156,6 +152,7 @@ pub fn Tissue.new(strands: [Strand], joins: [Join]) -> Tissue {
   voltages = List.filled(cells.size, 0.0)
   Tissue {
     log: FiringLog(strands),
+    tracer: Tracer(cells.size),
     cells,
     strand_starts,
     steps_per_tick,
@@ -190,7 +187,7 @@ pub fn Tissue.stimulate(edit self, site: Site, strength: Millivolts, wave: Wave)
   cell.stimulus = stimulus
 
   // A cell that's already on its way up stays with the wave that gave it more of its charge.
-  if cell.stage == :ready and stimulus > cell.voltage { cell.front = Front(wave) }
+  if cell.stage == :ready and stimulus > cell.voltage { @tracer.start_wave(index, wave) }
 }
 
 // Starts one of the heart's own beats in the next tick, unless the cell hasn't recovered.
@@ -209,11 +206,10 @@ pub fn Tissue.advance(edit self, now: Tick) -> List<Firing> {
 
   for index, cell in @cells { @drive_limits[index] = cell.drive_limit() }
   for _ in 0..@steps_per_tick { @integrate(1.0 / F64(@steps_per_tick)) }
-  @follow_waves()
-  if now % ticks_per_second == 0 { @forget_ended_legs() }
+  @tracer.follow_waves(@cells, now)
 
   earlier = @log.firings.size
-  for edit cell in @cells {
+  for index, edit cell in @cells {
     if cell.voltage.abs() < negligible { cell.voltage = 0.0 }
     if cell.fatigue.abs() < negligible { cell.fatigue = 0.0 }
     cell.spike = if cell.stage == :ready { 0.0 } else { cell.stimulus }
@@ -223,7 +219,8 @@ pub fn Tissue.advance(edit self, now: Tick) -> List<Firing> {
     if cell.stage != :ready {
       cell.rest(now + 1, has_recovered: @log.has_recovered(cell.site, now + 1))
     } else if is_due and @log.has_recovered(cell.site, now) {
-      @log.add(cell.fire(now))
+      cell.fire(now)
+      @log.add(Firing { tick: now, site: cell.site, wave: @tracer.fire(index, now) })
     }
   }
 
@@ -258,63 +255,9 @@ fn Cell.inflow(self, voltage_of: fn(Size) -> F64) -> F64 {
   inflow
 }
 
-// Gives each cell that's being charged the wave that's charging it. That includes one that hasn't
-// recovered, since by the end of its first ready tick it may have risen above its charger.
-fn Tissue.follow_waves(edit self) {
-  for index in 0..@cells.size {
-    cell = @cells[index]
-    if cell.stage == :passing or cell.voltage <= charging_voltage { continue }
-
-    // Most of these cells are just falling back from their own firing, and nothing is charging
-    // them.
-    if cell.stage != :ready and @charger(cell) is none { continue }
-    @cells[index].front = @charging_front(index)
-  }
-}
-
-// Current runs downhill, so this climbs from a cell until it reaches one that has fired, or a peak.
-// A quick cell can fire before the one that charges it, so every cell on the way counts as passed.
-fn Tissue.charging_front(self, index: Size) -> Front? {
-  cell = @cells[index]
-  if cell.stage == :passing { return cell.front }
-
-  charger = @charger(cell)
-  var front = try if charger is some(inlet) { @charging_front(inlet.from) } else { cell.front }
-  if cell.is_ventricular {
-    front.enter_ventricle()
-    return front
-  }
-
-  front.enter(cell.fired_by)
-  if charger is some(inlet) and (inlet.is_one_way or @cells[inlet.from].is_ventricular) {
-    front.begin_leg(index, after: cell.passes_until)
-  }
-
-  front
-}
-
-// The inlet that a cell's charge is coming by, or none if the cell is a peak.
-fn Tissue.charger(self, cell: Cell) -> Inlet? {
-  highest = try cell.inlets.max_by(inlet => @cells[inlet.from].drive())
-  if @cells[highest.from].drive() > max(cell.drive(), charging_voltage) { highest } else { none }
-}
-
-// A leg that no front has any more can't come round.
-fn Tissue.forget_ended_legs(edit self) {
-  var going = Set<Leg>()
-  for cell in @cells {
-    if cell.front is some(front) { going.extend(front.legs) }
-  }
-
-  for edit cell in @cells { cell.fired_by.retain(leg => going.has(leg)) }
-}
-
-fn Cell.fire(edit self, now: Tick) -> Firing {
-  front = @front else panic("only a wave or a stimulus can charge a cell")
-  if front.legs.last() is some(leg) { @fired_by.push(leg) }
+fn Cell.fire(edit self, now: Tick) {
   @stage = :passing
   @passes_until = now + passing_ticks
-  Firing { tick: now, site: @site, wave: front.wave }
 }
 
 // Moves a cell that has fired on to its stage for the next tick.
