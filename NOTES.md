@@ -16,13 +16,12 @@
 
 ## Other rules
 ### What counts as a finding
-- A beat of the heart that the device ignores is an *ignored beat*, unless it's an echo or the response to the lead's own pulse. A pulse that the heart ignores is a *missed capture*.
-- The 5 cells in a row that show a capture don't run on through a join, even into the same strand.
+- The 5 cells in a row that show a capture don't run on through a join.
 - A pulse that fires its cell just ahead of the heart's own wave (a fusion beat) is captured if its own wave still spreads, even if it's too weak to capture alone.
 - A wave has come round when it reaches a cell that it fired on its way up from the ventricle, or that it spread to from there without crossing a one-way join. That includes a wave that turns back from a tired cell, but not a branch that came up by a separate way.
 - For the ladder's `^`, a one-way join counts as joining a pathway to an atrium whichever way it points.
-- Other beats may come within a lap of a loop. If one pulse's echoes set off several pulses, its loop goes on with the one that lasts longest.
-- The 4 seconds that decide whether a loop is the heart's own are the pulse's tick and the 3,999 after it.
+- If one pulse's echoes set off several pulses, its loop goes on with the one that lasts longest.
+- The 4 seconds that decide whether a loop is the heart's own are the pulse's tick and the 3,999 after it. The heart's rhythms and extra beats go on in them.
 
 ### Notes, headings and legends
 - A marker's notes all show its symbol, such as `VP!`. They come in this order: what the marker was, its defence, `ncap`, and the heart's own loop.
@@ -46,9 +45,9 @@
 ### The timers
 - A rate becomes whole ticks by rounding its interval up, so 130 a minute is 462 ms. A period of N ms covers the tick of the event that starts it and the N - 1 after it.
 - A pulse that would break the upper rate is put off, and not dropped. If it's an atrial pulse, the AV delay is cut short so that the ventricle's isn't late.
-- The atrium is also refractory from its own event until the ventricle's. A signal in a refractory period resets no timer but `ncap`.
+- A signal in a refractory period resets no timer but `ncap`.
 - The device is switched on at 0 s with no blanking or refractory period running, and its first ventricular pulse is due one lower-rate interval later.
-- A pulse lasts one tick, and a lead senses only the firing of the cell under it. Within a tick, a pulse comes first, then a ventricular signal, and then an atrial one.
+- A pulse lasts one tick. Within a tick, a pulse comes first, then a ventricular signal, and then an atrial one.
 
 ### The tissue
 - A `rhythm` first fires after one wait.
@@ -56,7 +55,6 @@
 - A cell only drives its neighbors toward firing for 75 ms after its own firing, however long it stays excited.
 - A wave that's very slow to fire a tired cell can come back from it, if the cell before has recovered by then.
 - A cell that's still tired when its recovery time is up is drawn as recovering, and a miss there is put down to its not having recovered.
-- The heart runs on unseen for 500 ms after the end. A last pulse is only captured if its wave has spread by then.
 
 ### The command
 - A sweep refuses a `--vary` of a setting that's already set or varied. Its default table leaves out a timer that's been `--set`.
